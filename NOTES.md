@@ -1,0 +1,14 @@
+# Notes
+
+## Open questions about the spec
+- **Should a printed table's own rounding be forgiven?** Makers often print each base rounded, say to 0.01 mGal, so it misses the interval before it by a little. The spec rejects a table whose intervals disagree, so such a table is rejected, with no tolerance. The error gives the base that would agree.
+- **What is rounded "once per tie"?** To a surveyor, a tie is also the difference between two stations. Differences that were each rounded wouldn't add up exactly, so each station's value is rounded once, and differences and misclosures are subtractions of those values. One of them can be up to one unit of the last place from the exact difference.
+- **May a factor be zero or negative?** The spec only says what holds with positive ones. Any other is taken for a typing mistake, and the table is rejected.
+- **Which drift settings are there?** The spec names none. There are three: no drift, a known rate, and a rate taken from the loop's own closure. All are linear in time.
+
+## Rules that must always hold
+1. A reading on a boundary gets the same value from either neighboring interval. A table where they disagree is rejected, and the error names the boundary.
+2. A reported value is the exact value, drift included, rounded once, half to even.
+3. A higher reading never converts to a lower value.
+4. A loop that returns to its starting reading with no drift closes to exactly zero.
+5. The station differences along a loop add up to exactly the difference of its end values.

@@ -1,0 +1,6 @@
+// Converts a gravimeter's counter readings to milligals, in exact fixed point.
+
+pub module
+
+must be proved
+must not panic

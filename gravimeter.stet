@@ -4,3 +4,8 @@ pub module
 
 must be proved
 must not panic
+
+import ./milligals
+
+pub type Milligals = milligals.Milligals
+pub type Places = milligals.Places

@@ -1,0 +1,56 @@
+// Values in milligals, and the one place where they are rounded.
+
+// A nine-place reading times a nine-place factor has this many decimal places. An "exact unit" is
+// one in the last of them.
+pub const exact_places = 18
+
+pub type Places = Int where 0 <= it <= exact_places
+
+// A reported value, which is `units / 10^places` mGal. Nothing rounds one of these, so a value
+// can't be rounded twice by mistake.
+pub data Milligals { units: i128, places: Places }
+
+// Prints every place, as in "-0.050".
+pub Milligals is Shown {
+  fn text(self) -> Text {
+    sign = if @units < 0 { "-" } else { "" }
+    digits = @units.text().trim_prefix("-").pad_start(@places + 1, '0')
+    if @places == 0 { return "{sign}{digits}" }
+    "{sign}{digits.first_bytes(digits.size - @places)}.{digits.last_bytes(@places)}"
+  }
+}
+
+// A value of `whole + part / parts` exact units. Drift is a share of a length of time, which no
+// number of decimal places can always hold, so what's left over is kept as a fraction.
+pub data Unrounded { whole: i128, part: Int = 0, parts: Int = 1 }
+  where 0 <= part < parts, whole < i128.max_value()
+
+// Rounds half to even.
+pub fn Unrounded.round(self, places: Places) -> Milligals {
+  claim result.places == places
+  claim is_rounded(result, @whole * @parts + @part, @parts)
+
+  step = last_place(places)
+  below = @whole.floor_div(step)
+
+  // The distances to the reportable values on each side, both multiplied by `parts`.
+  to_below = @whole.floor_mod(step) * @parts + @part
+  to_above = i128(step) * @parts - to_below
+  rounds_up = to_above < to_below or (to_above == to_below and below % 2 != 0)
+  Milligals { units: if rounds_up { below + 1 } else { below }, places }
+}
+
+// The size of the last reported place, in exact units.
+fn last_place(places: Places) -> Int {
+  claim 1 <= result <= 1_000_000_000_000_000_000
+
+  Int(10).pow(exact_places - places)
+}
+
+// Whether `value` is the nearest one with its places to `numerator / denominator` exact units, and
+// is the even one if two are as near.
+pub spec fn is_rounded(value: Milligals, numerator: Int, denominator: Int) -> Bool {
+  step = Int(10).power(exact_places - value.places) * denominator
+  error = value.units * step - numerator
+  -step < 2 * error < step or (2 * error.abs() == step and value.units % 2 == 0)
+}

@@ -1,0 +1,118 @@
+// A maker's calibration table, and the conversion of a counter reading through it.
+
+import u128
+import ./milligals { Milligals, Places, Unrounded, is_rounded }
+
+// Each number that comes in has up to nine digits on either side of the point. That leaves room in
+// 128 bits for a reading times a factor, and for the sums that a loop makes of such products.
+type CounterNumber = Decimal(9)
+type BaseNumber = Decimal(9)
+type FactorNumber = Decimal(9)
+
+// A position of the dial, in counter units.
+pub type Counter = CounterNumber where 0 <= it < 1_000_000_000
+
+// The value at an interval's start, in mGal.
+pub type Base = BaseNumber where -1_000_000_000 < it < 1_000_000_000
+
+// In mGal per counter unit. A table rejects one that isn't positive, with an error that says where.
+pub type Factor = FactorNumber where -1_000_000_000 < it < 1_000_000_000
+
+// A row of the table. It runs from its start to the next row's.
+pub data Interval { start: Counter, base: Base, factor: Factor }
+
+pub type Calibration { pub readonly intervals: List<Interval>, pub readonly end: Counter }
+  claim is_sound(@intervals, @end)
+
+pub type TableError =
+  | empty
+  | factor_not_positive(Interval)
+  | out_of_order(OutOfOrder)
+  | boundary_mismatch(BoundaryMismatch)
+
+// An interval starts at `start`, and the next start, or the table's end, isn't above that.
+pub data OutOfOrder { start: Counter, next: Counter }
+
+// The exact values that the intervals on each side give to a reading on their boundary.
+pub data BoundaryMismatch { boundary: Counter, from_below: Milligals, from_above: Milligals }
+
+TableError is Shown {
+  fn text(self) -> Text {
+    match self {
+      :empty => "the table has no intervals"
+      :factor_not_positive(interval) => "the interval at {brief(interval.start)} has a factor of {brief(interval.factor)}, which isn't positive"
+      :out_of_order(pair) =>
+        "the table goes from {brief(pair.start)} to {brief(pair.next)}, which isn't higher"
+      :boundary_mismatch(mismatch) =>
+        "the intervals disagree at boundary {brief(mismatch.boundary)}: "
+          + "the one below gives {brief(mismatch.from_below)} mGal, "
+          + "and the one above gives {brief(mismatch.from_above)} mGal"
+    }
+  }
+}
+
+fn brief<T: Shown>(number: T) -> Text { "{number}".without_trailing_zeros() }
+
+// Checks a table, whose last interval runs to `end`. It names the lowest boundary that's wrong, if
+// the factors and the order are right.
+pub fn Calibration.new(intervals: [Interval], end: Counter) -> Calibration fails TableError {
+  claim succeeds == is_sound(intervals, end)
+  claim if succeeds { result.intervals == intervals and result.end == end }
+  claim if fails :boundary_mismatch(found) {
+    any i in 1..intervals.size {
+      found.boundary == intervals[i].start and not agree(intervals[i - 1], intervals[i])
+    }
+  }
+
+  if intervals.is_empty() { fail :empty }
+  for at, interval in intervals {
+    next = intervals.get(at + 1)?.start else end
+    if interval.factor <= 0 { fail :factor_not_positive(interval) }
+    if next <= interval.start {
+      fail :out_of_order(OutOfOrder { start: interval.start, next })
+    }
+  }
+
+  for at in 1..intervals.size {
+    if mismatch(intervals[at - 1], intervals[at]) is some(found) { fail :boundary_mismatch(found) }
+  }
+
+  Calibration { intervals, end }
+}
+
+fn mismatch(below: Interval, above: Interval) -> BoundaryMismatch? {
+  require below.factor > 0, above.factor > 0, below.start <= above.start
+
+  from_below = Milligals { units: below.exact_at(above.start), places: milligals.exact_places }
+  from_above = Milligals { units: above.exact_at(above.start), places: milligals.exact_places }
+  if from_below == from_above { return none }
+  BoundaryMismatch { boundary: above.start, from_below, from_above }
+}
+
+// Returns the value that this interval gives to a reading, in exact units.
+fn Interval.exact_at(self, reading: Counter) -> i128 {
+  require @factor > 0, @start <= reading
+  claim result == @line_at(reading)
+
+  rise = u128.mul_wide(u64(reading.units - @start.units), u64(@factor.units))
+  i128(@base.units) * 1_000_000_000 + rise.wrap_to_i128()
+}
+
+// The maker's formula, base + (reading - start) × factor, in exact units.
+pub spec fn Interval.line_at(self, reading: Counter) -> Int {
+  @base.units * 1_000_000_000 + (reading.units - @start.units) * @factor.units
+}
+
+// Whether a table's factors are positive, its starts rise to its end, and its intervals agree at
+// every boundary.
+pub spec fn is_sound(intervals: [Interval], end: Counter) -> Bool {
+  intervals.size > 0
+    and intervals[intervals.size - 1].start < end
+    and (every interval in intervals { interval.factor > 0 })
+    and (every i in 1..intervals.size { intervals[i - 1].start < intervals[i].start })
+    and every i in 1..intervals.size { agree(intervals[i - 1], intervals[i]) }
+}
+
+spec fn agree(below: Interval, above: Interval) -> Bool {
+  below.line_at(above.start) == above.line_at(above.start)
+}

@@ -51,6 +51,15 @@ TableError is Shown {
   }
 }
 
+// A reading that the table doesn't cover. It covers `first` to `last`, including both.
+pub data OutsideTable { reading: Counter, first: Counter, last: Counter }
+
+OutsideTable is Shown {
+  fn text(self) -> Text {
+    "reading {brief(@reading)} is outside the table, which covers {brief(@first)} to {brief(@last)}"
+  }
+}
+
 fn brief<T: Shown>(number: T) -> Text { "{number}".without_trailing_zeros() }
 
 // Checks a table, whose last interval runs to `end`. It names the lowest boundary that's wrong, if
@@ -80,6 +89,29 @@ pub fn Calibration.new(intervals: [Interval], end: Counter) -> Calibration fails
   Calibration { intervals, end }
 }
 
+// Converts a reading to milligals, rounded half to even. With 18 places, the value is exact.
+pub fn Calibration.convert(self, reading: Counter, places: Places) -> Milligals fails OutsideTable {
+  claim succeeds == @covers(reading)
+  claim if succeeds {
+    result.places == places and is_rounded(result, @value_at(reading), 1)
+  }
+
+  Unrounded { whole: @exact_at(reading) }.round(places)
+}
+
+// Returns a reading's value in exact units.
+internal fn Calibration.exact_at(self, reading: Counter) -> i128 fails OutsideTable {
+  claim succeeds == @covers(reading)
+  claim if succeeds { result == @value_at(reading) }
+
+  first = @intervals[0].start
+  if reading < first or reading > @end { fail OutsideTable { reading, first, last: @end } }
+  proof starts_rise(@intervals, @end)
+  started = @intervals.partition_point(interval => interval.start <= reading)
+  prove @intervals.find_last_where(interval => interval.start <= reading) == started - 1
+  @intervals[started - 1].exact_at(reading)
+}
+
 fn mismatch(below: Interval, above: Interval) -> BoundaryMismatch? {
   require below.factor > 0, above.factor > 0, below.start <= above.start
 
@@ -96,6 +128,16 @@ fn Interval.exact_at(self, reading: Counter) -> i128 {
 
   rise = u128.mul_wide(u64(reading.units - @start.units), u64(@factor.units))
   i128(@base.units) * 1_000_000_000 + rise.wrap_to_i128()
+}
+
+pub spec fn Calibration.covers(self, reading: Counter) -> Bool {
+  @intervals[0].start <= reading <= @end
+}
+
+// A reading's value in exact units, by the last interval that starts at or below it.
+pub spec fn Calibration.value_at(self, reading: Counter) -> Int {
+  at = @intervals.find_last_where(interval => interval.start <= reading) else 0
+  @intervals[at].line_at(reading)
 }
 
 // The maker's formula, base + (reading - start) × factor, in exact units.
@@ -115,4 +157,11 @@ pub spec fn is_sound(intervals: [Interval], end: Counter) -> Bool {
 
 spec fn agree(below: Interval, above: Interval) -> Bool {
   below.line_at(above.start) == above.line_at(above.start)
+}
+
+proof fn starts_rise(intervals: [Interval], end: Counter) {
+  require is_sound(intervals, end)
+  claim every j in 0..intervals.size {
+    every i in 0..j { intervals[i].start < intervals[j].start }
+  }
 }

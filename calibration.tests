@@ -64,3 +64,44 @@ test "a factor has to be positive, even the last, which no boundary checks" {
   intervals[2].factor = 0
   expect Calibration.new(intervals, 300) fails :factor_not_positive(_)
 }
+
+test "a reading is converted by its own interval" {
+  calibration = Calibration.new(rows(), 300)
+  expect "{calibration.convert(50, 4)}" == "51.1725"
+  expect "{calibration.convert(123.456, 8)}" == "126.34775936"
+  expect "{calibration.convert(299.999, 3)}" == "306.995"
+}
+
+test "a reading on a boundary or an end of the table is converted" {
+  calibration = Calibration.new(rows(), 300)
+  expect "{calibration.convert(0, 3)}" == "0.000"
+  expect "{calibration.convert(100, 18)}" == "102.345000000000000000"
+  expect "{calibration.convert(300, 3)}" == "306.996"
+}
+
+test "a reading outside the table is refused" {
+  calibration = Calibration.new(rows()[1..], 300)
+  expect calibration.convert(99.999999999, 3) fails OutsideTable { first: 100, last: 300, .. }
+  expect calibration.convert(300.000000001, 3) fails OutsideTable { reading: 300.000000001, .. }
+  expect "{OutsideTable { reading: 300.5, first: 100, last: 300 }}"
+    == "reading 300.5 is outside the table, which covers 100 to 300"
+}
+
+test "the sum of the base and the product is rounded, and not each of them" {
+  calibration = Calibration.new([Interval { start: 0, base: 0.001, factor: 0.5 }], 1)
+  expect "{calibration.convert(0.001, 3)}" == "0.002"
+  expect "{calibration.convert(0.003, 3)}" == "0.002"
+}
+
+test "a value just under a tie isn't first rounded to the tie" {
+  calibration = Calibration.new([Interval { start: 0, base: 0.001499999, factor: 0.999999999 }], 1)
+  expect "{calibration.convert(0.000000001, 18)}" == "0.001499999999999999"
+  expect "{calibration.convert(0.000000001, 3)}" == "0.001"
+}
+
+test "the largest product is exact" {
+  widest = Interval { start: 0, base: 999_999_999.999999999, factor: 999_999_999.999999999 }
+  calibration = Calibration.new([widest], 999_999_999.999999999)
+  expect "{calibration.convert(999_999_999.999999999, 18)}"
+    == "1000000000999999997.999999999000000001"
+}

@@ -19,3 +19,4 @@ pub type Calibration = calibration.Calibration
 pub type TableError = calibration.TableError
 pub type OutOfOrder = calibration.OutOfOrder
 pub type BoundaryMismatch = calibration.BoundaryMismatch
+pub type OutsideTable = calibration.OutsideTable

@@ -159,7 +159,7 @@ spec fn agree(below: Interval, above: Interval) -> Bool {
   below.line_at(above.start) == above.line_at(above.start)
 }
 
-proof fn starts_rise(intervals: [Interval], end: Counter) {
+pub proof fn starts_rise(intervals: [Interval], end: Counter) {
   require is_sound(intervals, end)
   claim every j in 0..intervals.size {
     every i in 0..j { intervals[i].start < intervals[j].start }

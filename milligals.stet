@@ -52,5 +52,5 @@ fn last_place(places: Places) -> Int {
 pub spec fn is_rounded(value: Milligals, numerator: Int, denominator: Int) -> Bool {
   step = Int(10).power(exact_places - value.places) * denominator
   error = value.units * step - numerator
-  -step < 2 * error < step or (2 * error.abs() == step and value.units % 2 == 0)
+  if value.units % 2 == 0 { -step <= 2 * error <= step } else { -step < 2 * error < step }
 }

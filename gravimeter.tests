@@ -1,0 +1,61 @@
+fn meter() -> Calibration {
+  Calibration.new(
+    [
+      Interval { start: 2000, base: 2046.9, factor: 1.02345 },
+      Interval { start: 2100, base: 2149.245, factor: 1.02331 },
+    ],
+    2200,
+  )
+}
+
+// One milligal to each counter unit, so that a test's values can be read off its readings.
+fn unit_meter() -> Calibration {
+  Calibration.new([Interval { start: 0, base: 0, factor: 1 }], 100)
+}
+
+fn seen(station: Str, after: Duration, reading: Counter) -> Observation {
+  Observation { station, time: Moment.epoch() + after, reading }
+}
+
+fn Ledger.values(self) -> List<Text> { @entries.map(entry => "{entry.value}") }
+fn Ledger.differences(self) -> List<Text> { @entries.map(entry => "{entry.difference}") }
+
+fn refusal(observations: [Observation]) -> Text {
+  _ = reduce_loop(meter(), observations, 3) catch e { return "{e}" }
+  "accepted"
+}
+
+test "a loop gives each station's value, and its misclosure" {
+  ledger =
+    reduce_loop(meter(), [seen("A", 0m, 2090), seen("B", 30m, 2110), seen("A", 1h, 2090.02)], 3)
+  expect ledger.entries.map(entry => entry.station) == ["A", "B", "A"]
+  expect ledger.values() == ["2139.010", "2159.478", "2139.031"]
+  expect ledger.differences() == ["0.000", "20.468", "-20.447"]
+  expect "{ledger.misclosure}" == "0.021"
+}
+
+test "a loop closes even where differences that were each rounded wouldn't" {
+  // Rounded one by one, the steps of 0.4, 0.4 and -0.8 would add up to -1.
+  observations = [seen("A", 0m, 0), seen("B", 1m, 0.4), seen("C", 2m, 0.8), seen("A", 3m, 0)]
+  ledger = reduce_loop(unit_meter(), observations, 0)
+  expect ledger.differences() == ["0", "0", "1", "-1"]
+  expect ledger.misclosure.units == 0
+}
+
+test "observations may share a time" {
+  expect refusal([seen("A", 0m, 2090), seen("A", 0m, 2091)]) == "accepted"
+}
+
+test "observations that aren't a loop are refused" {
+  expect refusal([]) == "a loop needs at least two observations"
+  expect refusal([seen("A", 0m, 2090)]) == "a loop needs at least two observations"
+  expect refusal([seen("A", 0m, 2090), seen("B", 1m, 2090)])
+    == "the loop starts at A, but ends at B"
+  expect refusal([seen("A", 0m, 2090), seen("B", 2m, 2090), seen("A", 1m, 2090)])
+    == "observation 3, at A, is earlier than the one before it"
+}
+
+test "a reading outside the table is named by its observation" {
+  expect refusal([seen("A", 0m, 2090), seen("B", 1m, 209), seen("A", 2m, 2090)])
+    == "observation 2, at B: reading 209 is outside the table, which covers 2000 to 2200"
+}

@@ -96,16 +96,22 @@ pub fn Calibration.convert(self, reading: Counter, places: Places) -> Milligals 
     result.places == places and is_rounded(result, @value_at(reading), 1)
   }
 
+  @check_covers(reading)
   Unrounded { whole: @exact_at(reading) }.round(places)
 }
 
-// Returns a reading's value in exact units.
-internal fn Calibration.exact_at(self, reading: Counter) -> ExactValue fails OutsideTable {
+internal fn Calibration.check_covers(self, reading: Counter) fails OutsideTable {
   claim succeeds == @covers(reading)
-  claim if succeeds { result == @value_at(reading) }
 
   first = @intervals[0].start
   if reading < first or reading > @end { fail OutsideTable { reading, first, last: @end } }
+}
+
+// Returns a reading's value in exact units.
+internal fn Calibration.exact_at(self, reading: Counter) -> ExactValue {
+  proved require @covers(reading)
+  claim result == @value_at(reading)
+
   proof starts_rise(@intervals, @end)
   started = @intervals.partition_point(interval => interval.start <= reading)
   prove @intervals.find_last_where(interval => interval.start <= reading) == started - 1

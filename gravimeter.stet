@@ -8,8 +8,9 @@ pub module
 must be proved
 must not panic
 
-import ./calibration as tables { ExactValue }
-import ./milligals { Unrounded, is_rounded }
+import ./calibration as tables
+import ./milligals { is_rounded }
+import ./slope { Slope }
 
 pub type Milligals = milligals.Milligals
 pub type Places = milligals.Places
@@ -26,11 +27,18 @@ pub type OutsideTable = tables.OutsideTable
 
 pub data Observation { station: Text, time: Moment, reading: Counter }
 
+// In mGal per hour. It's positive if the meter reads higher as time passes.
+pub type DriftRate = Decimal(9) where -1_000_000_000 < it < 1_000_000_000
+
+// The drift to subtract from each value, counted from the loop's first observation.
+pub type Drift = uncorrected | per_hour(DriftRate)
+
 // `difference` is this value less the one before it, and is zero in the first entry.
 pub data Entry { station: Text, value: Milligals, difference: Milligals }
 
-// There's an entry for each observation, in order. `misclosure` is the last value less the first.
-pub data Ledger { entries: List<Entry>, misclosure: Milligals }
+// There's an entry for each observation, in order. `misclosure` is the last value less the first,
+// and `raw_misclosure` is what that would be if no drift were subtracted.
+pub data Ledger { entries: List<Entry>, misclosure: Milligals, raw_misclosure: Milligals }
 
 // An `index` is a position in the list of observations, counted from 0.
 pub type LoopError =
@@ -52,8 +60,12 @@ LoopError is Shown {
 }
 
 // Works out the value at each station of a loop, which has to end at the station where it began.
-pub fn reduce_loop(calibration: Calibration, observations: [Observation], places: Places) -> Ledger
-    fails LoopError {
+pub fn reduce_loop(
+  calibration: Calibration,
+  observations: [Observation],
+  drift: Drift,
+  places: Places,
+) -> Ledger fails LoopError {
   claim succeeds == (is_loop(observations) and is_covered(calibration, observations))
   claim if succeeds {
     result.entries.size == observations.size and result.is_balanced(places)
@@ -62,23 +74,31 @@ pub fn reduce_loop(calibration: Calibration, observations: [Observation], places
   claim if succeeds {
     every i, entry in result.entries {
       entry.station == observations[i].station
-        and is_rounded(entry.value, calibration.value_at(observations[i].reading), 1)
+        and is_station_value(entry.value, calibration, observations, drift, i)
     }
   }
 
+  claim if succeeds {
+    first = calibration.convert(observations[0].reading, places)
+    last = calibration.convert(observations[observations.size - 1].reading, places)
+    result.raw_misclosure.units == last.units - first.units
+      and result.raw_misclosure.places == places
+  }
+
   check_loop(observations)
-  exact = exact_values(calibration, observations)
-  values = exact.map(whole => Unrounded { whole }.round(places))
-
-  // Differences are taken between the reported values. If each were rounded by itself, they
-  // wouldn't add up.
-  entries = List.filled_by(values.size, at => Entry {
-    station: observations[at].station,
-    value: values[at],
-    difference: change(values[max(at - 1, 0)], values[at]),
-  })
-
-  Ledger { entries, misclosure: change(values[0], values[values.size - 1]) }
+  check_readings(calibration, observations)
+  values = List.filled_by(
+    observations.size,
+    at => station_value(calibration, observations, drift, at, places),
+  )
+  last = observations.size - 1
+  raw_first = station_value(calibration, observations, :uncorrected, 0, places)
+  raw_last = station_value(calibration, observations, :uncorrected, last, places)
+  Ledger {
+    entries: entries_of(observations, values),
+    misclosure: change(values[0], values[last]),
+    raw_misclosure: change(raw_first, raw_last),
+  }
 }
 
 fn check_loop(observations: [Observation]) fails LoopError {
@@ -95,29 +115,55 @@ fn check_loop(observations: [Observation]) fails LoopError {
   }
 }
 
-fn exact_values(calibration: Calibration, observations: [Observation]) -> List<ExactValue>
-    fails LoopError {
+fn check_readings(calibration: Calibration, observations: [Observation]) fails LoopError {
   claim succeeds == is_covered(calibration, observations)
-  claim if succeeds {
-    result.size == observations.size
-      and every i, value in result { value == calibration.value_at(observations[i].reading) }
-  }
 
-  var values = List<ExactValue>()
   for at, observation in observations {
-    value = calibration.exact_at(observation.reading) catch cause {
+    calibration.check_covers(observation.reading) catch cause {
       fail :outside_table(at, observation.station, cause)
     }
-
-    values.push(value)
   }
-
-  values
 }
 
-fn change(from: Milligals, to: Milligals) -> Milligals {
-  require -(1 << 125) <= from.units <= 1 << 125, -(1 << 125) <= to.units <= 1 << 125
+// The bound leaves room to subtract one from another.
+type StationValue = Milligals where -(1 << 125) <= it.units <= 1 << 125
 
+fn station_value(
+  calibration: Calibration,
+  observations: [Observation],
+  drift: Drift,
+  at: Size,
+  places: Places,
+) -> StationValue {
+  proved require at < observations.size,
+    is_loop(observations),
+    is_covered(calibration, observations)
+  claim result.places == places
+  claim is_station_value(result, calibration, observations, drift, at)
+
+  exact = calibration.exact_at(observations[at].reading)
+  elapsed = (observations[at].time - observations[0].time).micros()
+  line = match drift {
+    :uncorrected => Slope { rise: 0, run: 1 }
+    :per_hour(rate) => Slope { rise: i128(rate.units) * 1_000_000_000, run: 1h.micros() }
+  }
+
+  line.remove_from(exact, elapsed).round(places)
+}
+
+// Differences are taken between the reported values. If each were rounded by itself, they wouldn't
+// add up.
+fn entries_of(observations: [Observation], values: [StationValue]) -> List<Entry> {
+  require values.size == observations.size
+
+  List.filled_by(values.size, at => Entry {
+    station: observations[at].station,
+    value: values[at],
+    difference: change(values[max(at - 1, 0)], values[at]),
+  })
+}
+
+fn change(from: StationValue, to: StationValue) -> Milligals {
   Milligals { units: to.units - from.units, places: to.places }
 }
 
@@ -125,11 +171,32 @@ fn change(from: Milligals, to: Milligals) -> Milligals {
 pub spec fn is_loop(observations: [Observation]) -> Bool {
   observations.size >= 2
     and observations[0].station == observations[observations.size - 1].station
-    and every i in 1..observations.size { observations[i - 1].time <= observations[i].time }
+    and every j in 0..observations.size {
+      every i in 0..j { observations[i].time <= observations[j].time }
+    }
 }
 
 pub spec fn is_covered(calibration: Calibration, observations: [Observation]) -> Bool {
   every observation in observations { calibration.covers(observation.reading) }
+}
+
+// Whether `value` is the exact value of observation `at`, less its exact drift, rounded once.
+pub spec fn is_station_value(
+  value: Milligals,
+  calibration: Calibration,
+  observations: [Observation],
+  drift: Drift,
+  at: Int,
+) -> Bool {
+  exact = calibration.value_at(observations[at].reading)
+  since = observations[at].time.micros() - observations[0].time.micros()
+  match drift {
+    :uncorrected => is_rounded(value, exact, 1)
+    :per_hour(rate) => {
+      hour = 3_600_000_000
+      is_rounded(value, exact * hour - rate.units * 1_000_000_000 * since, hour)
+    }
+  }
 }
 
 // Whether the differences and the misclosure are exactly what the values make them.

@@ -21,13 +21,13 @@ fn Ledger.values(self) -> List<Text> { @entries.map(entry => "{entry.value}") }
 fn Ledger.differences(self) -> List<Text> { @entries.map(entry => "{entry.difference}") }
 
 fn refusal(observations: [Observation]) -> Text {
-  _ = reduce_loop(meter(), observations, 3) catch e { return "{e}" }
+  _ = reduce_loop(meter(), observations, :uncorrected, 3) catch e { return "{e}" }
   "accepted"
 }
 
 test "a loop gives each station's value, and its misclosure" {
-  ledger =
-    reduce_loop(meter(), [seen("A", 0m, 2090), seen("B", 30m, 2110), seen("A", 1h, 2090.02)], 3)
+  observations = [seen("A", 0m, 2090), seen("B", 30m, 2110), seen("A", 1h, 2090.02)]
+  ledger = reduce_loop(meter(), observations, :uncorrected, 3)
   expect ledger.entries.map(entry => entry.station) == ["A", "B", "A"]
   expect ledger.values() == ["2139.010", "2159.478", "2139.031"]
   expect ledger.differences() == ["0.000", "20.468", "-20.447"]
@@ -37,7 +37,7 @@ test "a loop gives each station's value, and its misclosure" {
 test "a loop closes even where differences that were each rounded wouldn't" {
   // Rounded one by one, the steps of 0.4, 0.4 and -0.8 would add up to -1.
   observations = [seen("A", 0m, 0), seen("B", 1m, 0.4), seen("C", 2m, 0.8), seen("A", 3m, 0)]
-  ledger = reduce_loop(unit_meter(), observations, 0)
+  ledger = reduce_loop(unit_meter(), observations, :uncorrected, 0)
   expect ledger.differences() == ["0", "0", "1", "-1"]
   expect ledger.misclosure.units == 0
 }
@@ -58,4 +58,26 @@ test "observations that aren't a loop are refused" {
 test "a reading outside the table is named by its observation" {
   expect refusal([seen("A", 0m, 2090), seen("B", 1m, 209), seen("A", 2m, 2090)])
     == "observation 2, at B: reading 209 is outside the table, which covers 2000 to 2200"
+}
+
+test "a known drift is subtracted, counting from the first observation" {
+  observations = [seen("A", 8h, 10), seen("B", 510m, 20), seen("A", 10h, 10.05)]
+  ledger = reduce_loop(unit_meter(), observations, :per_hour(0.02), 3)
+  expect ledger.values() == ["10.000", "19.990", "10.010"]
+  expect "{ledger.misclosure}" == "0.010"
+  expect "{ledger.raw_misclosure}" == "0.050"
+
+  falling = reduce_loop(unit_meter(), observations, :per_hour(-0.02), 3)
+  expect falling.values() == ["10.000", "20.010", "10.090"]
+}
+
+test "neither a value nor its drift is rounded before the subtraction" {
+  // 1.4 - 0.6 rounds to 1, and 1.6 - 1.2 to 0. Rounding the parts first would give 0 and 1.
+  observations = [seen("A", 0m, 0), seen("B", 1h, 1.4), seen("A", 2h, 1.6)]
+  expect reduce_loop(unit_meter(), observations, :per_hour(0.6), 0).values() == ["0", "1", "0"]
+}
+
+test "a drift smaller than the eighteenth place still breaks a tie" {
+  observations = [seen("A", 0m, 1.5), seen("A", 1us, 1.5)]
+  expect reduce_loop(unit_meter(), observations, :per_hour(0.000000001), 0).values() == ["2", "1"]
 }

@@ -1,0 +1,30 @@
+// Takes a steady drift out of a value, without rounding.
+
+import ./calibration { ExactValue }
+import ./milligals { Unrounded }
+
+// No two Moments are further apart than this.
+pub type Microseconds = Int where 0 <= it <= 1 << 60
+
+// A drift of `rise` exact units in each `run` microseconds.
+pub data Slope { rise: i128, run: Microseconds } where run > 0, -(1 << 121) <= rise <= 1 << 121
+
+// Returns `value - rise * elapsed / run`.
+pub fn Slope.remove_from(self, value: ExactValue, elapsed: Microseconds) -> Unrounded {
+  proved require @fits(elapsed)
+  claim result.parts == @run
+  claim result.whole * @run + result.part == value * @run - @rise * elapsed
+  claim -(1 << 123) <= result.whole <= 1 << 123
+
+  // `rise * elapsed` can need more than 128 bits, so the division comes first, and its remainder is
+  // multiplied separately.
+  fall = -@rise
+  wholes = fall.floor_div(@run) * elapsed
+  parts = fall.floor_mod(@run) * elapsed
+  Unrounded { whole: value + wholes + parts / @run, part: Int(parts % @run), parts: @run }
+}
+
+// Whether the drift in this much time is small enough for a loop's sums to fit in 128 bits.
+pub spec fn Slope.fits(self, elapsed: Int) -> Bool {
+  -(1 << 121) * @run <= @rise * elapsed <= (1 << 121) * @run
+}

@@ -10,7 +10,7 @@ must not panic
 
 import ./calibration as tables
 import ./milligals { is_rounded }
-import ./slope { Slope }
+import ./slope { Slope, StationValue }
 
 pub type Milligals = milligals.Milligals
 pub type Places = milligals.Places
@@ -31,7 +31,8 @@ pub data Observation { station: Text, time: Moment, reading: Counter }
 pub type DriftRate = Decimal(9) where -1_000_000_000 < it < 1_000_000_000
 
 // The drift to subtract from each value, counted from the loop's first observation.
-pub type Drift = uncorrected | per_hour(DriftRate)
+// `from_closure` is the steady drift that brings the last value back to the first.
+pub type Drift = uncorrected | per_hour(DriftRate) | from_closure
 
 // `difference` is this value less the one before it, and is zero in the first entry.
 pub data Entry { station: Text, value: Milligals, difference: Milligals }
@@ -46,6 +47,7 @@ pub type LoopError =
   | not_closed(first: Text, last: Text)
   | time_runs_back(index: Size, station: Text)
   | outside_table(index: Size, station: Text, cause: OutsideTable)
+  | no_time_elapsed
 
 LoopError is Shown {
   fn text(self) -> Text {
@@ -55,6 +57,7 @@ LoopError is Shown {
       :time_runs_back(index, station) =>
         "observation {index + 1}, at {station}, is earlier than the one before it"
       :outside_table(index, station, cause) => "observation {index + 1}, at {station}: {cause}"
+      :no_time_elapsed => "the loop starts and ends at the same time, so its closure gives no drift"
     }
   }
 }
@@ -66,7 +69,7 @@ pub fn reduce_loop(
   drift: Drift,
   places: Places,
 ) -> Ledger fails LoopError {
-  claim succeeds == (is_loop(observations) and is_covered(calibration, observations))
+  claim succeeds == can_reduce(calibration, observations, drift)
   claim if succeeds {
     result.entries.size == observations.size and result.is_balanced(places)
   }
@@ -87,11 +90,15 @@ pub fn reduce_loop(
 
   check_loop(observations)
   check_readings(calibration, observations)
+  last = observations.size - 1
+  if drift is :from_closure and observations[last].time == observations[0].time {
+    fail :no_time_elapsed
+  }
+
   values = List.filled_by(
     observations.size,
     at => station_value(calibration, observations, drift, at, places),
   )
-  last = observations.size - 1
   raw_first = station_value(calibration, observations, :uncorrected, 0, places)
   raw_last = station_value(calibration, observations, :uncorrected, last, places)
   Ledger {
@@ -125,9 +132,6 @@ fn check_readings(calibration: Calibration, observations: [Observation]) fails L
   }
 }
 
-// The bound leaves room to subtract one from another.
-type StationValue = Milligals where -(1 << 125) <= it.units <= 1 << 125
-
 fn station_value(
   calibration: Calibration,
   observations: [Observation],
@@ -135,20 +139,32 @@ fn station_value(
   at: Size,
   places: Places,
 ) -> StationValue {
-  proved require at < observations.size,
-    is_loop(observations),
-    is_covered(calibration, observations)
+  proved require at < observations.size, can_reduce(calibration, observations, drift)
   claim result.places == places
   claim is_station_value(result, calibration, observations, drift, at)
 
   exact = calibration.exact_at(observations[at].reading)
   elapsed = (observations[at].time - observations[0].time).micros()
-  line = match drift {
+  slope_of(calibration, observations, drift).correct(exact, elapsed, places)
+}
+
+fn slope_of(calibration: Calibration, observations: [Observation], drift: Drift) -> Slope {
+  proved require can_reduce(calibration, observations, drift)
+  claim result.rise == drift_amount(calibration, observations, drift)
+  claim result.run == drift_period(observations, drift)
+
+  match drift {
     :uncorrected => Slope { rise: 0, run: 1 }
     :per_hour(rate) => Slope { rise: i128(rate.units) * 1_000_000_000, run: 1h.micros() }
+    :from_closure => {
+      first = observations[0]
+      last = observations[observations.size - 1]
+      Slope {
+        rise: calibration.exact_at(last.reading) - calibration.exact_at(first.reading),
+        run: (last.time - first.time).micros(),
+      }
+    }
   }
-
-  line.remove_from(exact, elapsed).round(places)
 }
 
 // Differences are taken between the reported values. If each were rounded by itself, they wouldn't
@@ -165,6 +181,17 @@ fn entries_of(observations: [Observation], values: [StationValue]) -> List<Entry
 
 fn change(from: StationValue, to: StationValue) -> Milligals {
   Milligals { units: to.units - from.units, places: to.places }
+}
+
+pub spec fn can_reduce(
+  calibration: Calibration,
+  observations: [Observation],
+  drift: Drift,
+) -> Bool {
+  is_loop(observations)
+    and is_covered(calibration, observations)
+    and (drift is not :from_closure
+      or observations[0].time < observations[observations.size - 1].time)
 }
 
 // Whether the observations return to their first station, and are in order of time.
@@ -190,12 +217,31 @@ pub spec fn is_station_value(
 ) -> Bool {
   exact = calibration.value_at(observations[at].reading)
   since = observations[at].time.micros() - observations[0].time.micros()
+  period = drift_period(observations, drift)
+  is_rounded(value, exact * period - drift_amount(calibration, observations, drift) * since, period)
+}
+
+// The meter drifts by this many exact units in each `drift_period`.
+pub spec fn drift_amount(
+  calibration: Calibration,
+  observations: [Observation],
+  drift: Drift,
+) -> Int {
   match drift {
-    :uncorrected => is_rounded(value, exact, 1)
-    :per_hour(rate) => {
-      hour = 3_600_000_000
-      is_rounded(value, exact * hour - rate.units * 1_000_000_000 * since, hour)
-    }
+    :uncorrected => 0
+    :per_hour(rate) => rate.units * 1_000_000_000
+    :from_closure => calibration.value_at(observations[observations.size - 1].reading)
+      - calibration.value_at(observations[0].reading)
+  }
+}
+
+// In microseconds.
+pub spec fn drift_period(observations: [Observation], drift: Drift) -> Int {
+  match drift {
+    :uncorrected => 1
+    :per_hour(_) => 3_600_000_000
+    :from_closure =>
+      observations[observations.size - 1].time.micros() - observations[0].time.micros()
   }
 }
 

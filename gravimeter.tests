@@ -81,3 +81,17 @@ test "a drift smaller than the eighteenth place still breaks a tie" {
   observations = [seen("A", 0m, 1.5), seen("A", 1us, 1.5)]
   expect reduce_loop(unit_meter(), observations, :per_hour(0.000000001), 0).values() == ["2", "1"]
 }
+
+test "a drift from the closure is shared out by time" {
+  observations = [seen("A", 0h, 10), seen("B", 1h, 20), seen("A", 3h, 10.1)]
+  ledger = reduce_loop(unit_meter(), observations, :from_closure, 18)
+  expect ledger.values()
+    == ["10.000000000000000000", "19.966666666666666667", "10.000000000000000000"]
+  expect ledger.misclosure.units == 0
+  expect "{ledger.raw_misclosure}" == "0.100000000000000000"
+}
+
+test "a loop that takes no time gives no drift from its closure" {
+  observations = [seen("A", 1h, 10), seen("A", 1h, 10.1)]
+  expect reduce_loop(unit_meter(), observations, :from_closure, 3) fails :no_time_elapsed
+}

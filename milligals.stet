@@ -50,6 +50,8 @@ fn last_place(places: Places) -> Int {
 // Whether `value` is the nearest one with its places to `numerator / denominator` exact units, and
 // is the even one if two are as near.
 pub spec fn is_rounded(value: Milligals, numerator: Int, denominator: Int) -> Bool {
+  opaque
+
   step = Int(10).power(exact_places - value.places) * denominator
   error = value.units * step - numerator
   if value.units % 2 == 0 { -step <= 2 * error <= step } else { -step < 2 * error < step }

@@ -1,7 +1,7 @@
-// Takes a steady drift out of a value, without rounding.
+// Takes a steady drift out of a value, and only then rounds it.
 
 import ./calibration { ExactValue }
-import ./milligals { Unrounded }
+import ./milligals { Milligals, Places, Unrounded, is_rounded }
 
 // No two Moments are further apart than this.
 pub type Microseconds = Int where 0 <= it <= 1 << 60
@@ -9,8 +9,23 @@ pub type Microseconds = Int where 0 <= it <= 1 << 60
 // A drift of `rise` exact units in each `run` microseconds.
 pub data Slope { rise: i128, run: Microseconds } where run > 0, -(1 << 121) <= rise <= 1 << 121
 
+// The bound leaves room to subtract one from another.
+pub type StationValue = Milligals where -(1 << 125) <= it.units <= 1 << 125
+
+pub fn Slope.correct(
+  self,
+  value: ExactValue,
+  elapsed: Microseconds,
+  places: Places,
+) -> StationValue {
+  proved require @fits(elapsed)
+  claim result.places == places and is_rounded(result, value * @run - @rise * elapsed, @run)
+
+  @remove_from(value, elapsed).round(places)
+}
+
 // Returns `value - rise * elapsed / run`.
-pub fn Slope.remove_from(self, value: ExactValue, elapsed: Microseconds) -> Unrounded {
+fn Slope.remove_from(self, value: ExactValue, elapsed: Microseconds) -> Unrounded {
   proved require @fits(elapsed)
   claim result.parts == @run
   claim result.whole * @run + result.part == value * @run - @rise * elapsed

@@ -1,6 +1,7 @@
 // Rules that compare several calls. This file is only here for its proofs, and can't be imported.
 
 import ./calibration { Calibration, Counter, starts_rise }
+import ./gravimeter { Drift, Ledger, Observation, can_reduce, reduce_loop }
 import ./milligals { Milligals, Places, is_rounded }
 
 // Every interval that holds a reading gives the value that `convert` reports. A reading on a
@@ -40,6 +41,98 @@ pub proof fn higher_reading_is_never_lower(
     calibration.convert(high, places),
     calibration.value_at(high),
   )
+}
+
+pub proof fn same_reading_closes_to_zero(
+  calibration: Calibration,
+  observations: [Observation],
+  drift: Drift,
+  places: Places,
+) {
+  require can_reduce(calibration, observations, drift)
+  require observations[0].reading == observations[observations.size - 1].reading
+  require drift == :uncorrected or drift == :per_hour(0)
+
+  claim reduce_loop(calibration, observations, drift, places).misclosure.units == 0
+
+  ends_are_equal(
+    calibration,
+    observations,
+    drift,
+    reduce_loop(calibration, observations, drift, places),
+  )
+}
+
+pub proof fn drift_from_closure_closes_to_zero(
+  calibration: Calibration,
+  observations: [Observation],
+  places: Places,
+) {
+  require can_reduce(calibration, observations, :from_closure)
+
+  claim reduce_loop(calibration, observations, :from_closure, places).misclosure.units == 0
+
+  ends_are_equal(
+    calibration,
+    observations,
+    :from_closure,
+    reduce_loop(calibration, observations, :from_closure, places),
+  )
+}
+
+// This holds between any two entries, so it holds for the whole loop.
+pub proof fn differences_add_up(
+  calibration: Calibration,
+  observations: [Observation],
+  drift: Drift,
+  places: Places,
+  from: Size,
+  to: Size,
+) {
+  require can_reduce(calibration, observations, drift), from <= to < observations.size
+
+  spec entries = reduce_loop(calibration, observations, drift, places).entries
+  claim entries[from + 1..to + 1].sum(entry => entry.difference.units)
+    == entries[to].value.units - entries[from].value.units
+
+  balanced_sums(reduce_loop(calibration, observations, drift, places), places, from, to)
+}
+
+proof fn balanced_sums(ledger: Ledger, places: Places, from: Size, to: Size) {
+  require ledger.is_balanced(places), from <= to < ledger.entries.size
+
+  claim ledger.entries[from + 1..to + 1].sum(entry => entry.difference.units)
+    == ledger.entries[to].value.units - ledger.entries[from].value.units
+  decreases to
+
+  if from < to { balanced_sums(ledger, places, from, to - 1) }
+}
+
+// If the drift accounts for all of the change in a loop's reading, its ends have the same value.
+proof fn ends_are_equal(
+  calibration: Calibration,
+  observations: [Observation],
+  drift: Drift,
+  ledger: Ledger,
+) {
+  require can_reduce(calibration, observations, drift), ledger.entries.size == observations.size
+
+  spec last = observations.size - 1
+
+  require gravimeter.is_station_value(ledger.entries[0].value, calibration, observations, drift, 0)
+  require gravimeter.is_station_value(
+    ledger.entries[last].value,
+    calibration,
+    observations,
+    drift,
+    last,
+  )
+  require ledger.entries[0].value.places == ledger.entries[last].value.places
+  require drift is :from_closure
+    or (observations[0].reading == observations[last].reading
+      and (drift == :uncorrected or drift == :per_hour(0)))
+
+  claim ledger.entries[0].value == ledger.entries[last].value
 }
 
 spec fn end_of(calibration: Calibration, at: Int) -> Counter {

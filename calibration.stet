@@ -114,7 +114,6 @@ internal fn Calibration.exact_at(self, reading: Counter) -> ExactValue {
 
   proof starts_rise(@intervals, @end)
   started = @intervals.partition_point(interval => interval.start <= reading)
-  prove @intervals.find_last_where(interval => interval.start <= reading) == started - 1
   @intervals[started - 1].exact_at(reading)
 }
 

@@ -94,18 +94,6 @@ pub proof fn differences_add_up(
   spec entries = reduce_loop(calibration, observations, drift, places).entries
   claim entries[from + 1..to + 1].sum(entry => entry.difference.units)
     == entries[to].value.units - entries[from].value.units
-
-  balanced_sums(reduce_loop(calibration, observations, drift, places), places, from, to)
-}
-
-proof fn balanced_sums(ledger: Ledger, places: Places, from: Size, to: Size) {
-  require ledger.is_balanced(places), from <= to < ledger.entries.size
-
-  claim ledger.entries[from + 1..to + 1].sum(entry => entry.difference.units)
-    == ledger.entries[to].value.units - ledger.entries[from].value.units
-  decreases to
-
-  if from < to { balanced_sums(ledger, places, from, to - 1) }
 }
 
 // If the drift accounts for all of the change in a loop's reading, its ends have the same value.

@@ -5,15 +5,18 @@ import ./milligals { Milligals, Places, Unrounded, is_rounded }
 
 // Each number that comes in has up to nine digits on either side of the point. That leaves room in
 // 128 bits for a reading times a factor, and for the sums that a loop makes of such products.
+pub type CounterNumber = Decimal(9)
+pub type BaseNumber = Decimal(9)
+pub type FactorNumber = Decimal(9)
 
 // A position of the dial, in counter units.
-pub type Counter = Decimal(9) where 0 <= it < 1_000_000_000
+pub type Counter = CounterNumber where 0 <= it < 1_000_000_000
 
 // The value at an interval's start, in mGal.
-pub type Base = Decimal(9) where -1_000_000_000 < it < 1_000_000_000
+pub type Base = BaseNumber where -1_000_000_000 < it < 1_000_000_000
 
 // In mGal per counter unit. A table rejects one that isn't positive, with an error that says where.
-pub type Factor = Decimal(9) where -1_000_000_000 < it < 1_000_000_000
+pub type Factor = FactorNumber where -1_000_000_000 < it < 1_000_000_000
 
 // A converted reading in exact units. The bound follows from the three ranges above.
 pub type ExactValue = i128 where -(1 << 120) <= it <= 1 << 120

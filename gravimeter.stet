@@ -12,6 +12,12 @@ import ./calibration as tables
 import ./milligals { is_rounded }
 import ./slope { Slope, StationValue }
 
+pub type FactorNumber = tables.FactorNumber
+
+pub type BaseNumber = tables.BaseNumber
+
+pub type CounterNumber = tables.CounterNumber
+
 pub type Milligals = milligals.Milligals
 pub type Places = milligals.Places
 
@@ -27,8 +33,10 @@ pub type OutsideTable = tables.OutsideTable
 
 pub data Observation { station: Text, time: Moment, reading: Counter }
 
+pub type DriftRateNumber = Decimal(9)
+
 // In mGal per hour. It's positive if the meter reads higher as time passes.
-pub type DriftRate = Decimal(9) where -1_000_000_000 < it < 1_000_000_000
+pub type DriftRate = DriftRateNumber where -1_000_000_000 < it < 1_000_000_000
 
 // The drift to subtract from each value, counted from the loop's first observation.
 // `from_closure` is the steady drift that brings the last value back to the first.
@@ -61,6 +69,12 @@ LoopError is Shown {
     }
   }
 }
+
+// Each of these returns none if the text isn't a number, is out of range, or would need rounding.
+pub fn read_counter(text: Str) -> Counter? { Counter.of(try tables.CounterNumber.read(text)) }
+pub fn read_base(text: Str) -> Base? { Base.of(try tables.BaseNumber.read(text)) }
+pub fn read_factor(text: Str) -> Factor? { Factor.of(try tables.FactorNumber.read(text)) }
+pub fn read_drift_rate(text: Str) -> DriftRate? { DriftRate.of(try DriftRateNumber.read(text)) }
 
 // Works out the value at each station of a loop, which has to end at the station where it began.
 pub fn reduce_loop(

@@ -95,3 +95,17 @@ test "a loop that takes no time gives no drift from its closure" {
   observations = [seen("A", 1h, 10), seen("A", 1h, 10.1)]
   expect reduce_loop(unit_meter(), observations, :from_closure, 3) fails :no_time_elapsed
 }
+
+test "numbers are read from text exactly" {
+  expect read_counter("2093.417") == 2093.417
+  expect read_base("-999999999.999999999") == -999_999_999.999999999
+  expect read_factor("1.02345") == 1.02345
+  expect read_drift_rate("-0.015") == -0.015
+}
+
+test "text that doesn't fit is refused, and isn't rounded" {
+  text = each("", "dial", "1.0000000001", "1000000000", "-1000000000")
+  expect read_counter(text) is none and read_base(text) is none
+  expect read_factor(text) is none and read_drift_rate(text) is none
+  expect read_counter("-0.001") is none
+}

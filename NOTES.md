@@ -12,3 +12,11 @@
 3. A higher reading never converts to a lower value.
 4. A loop that returns to its starting reading with no drift closes to exactly zero.
 5. The station differences along a loop add up to exactly the difference of its end values.
+
+## Other rules
+- Observations may share a time, since field books often give only the minute.
+- A station that's visited more than once gets an entry for each visit. Visits aren't averaged.
+- Station names are compared exactly, so a loop from "Base" to "base" isn't closed.
+- An error's text counts observations from 1, and its `index` counts them from 0.
+- A table with several wrong boundaries is rejected for the lowest. Its factors and order are checked first.
+- A base has nine places, so a table can't have a boundary whose exact value needs more. One at a whole counter unit never does, if the table starts at one.

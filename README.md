@@ -1,3 +1,72 @@
 # gravimeter
 
-A Stet package that converts a gravimeter's counter readings to milligals, in exact fixed point.
+A Stet package that converts a spring gravimeter's counter readings to milligals through the maker's
+interval table, and reduces a day's loop to station values and a misclosure. The arithmetic is exact,
+and each value is rounded once, half to even.
+
+Add it to a program with `stet add PATH/TO/gravimeter survey/gravimeter`, and then:
+
+```stet
+import survey/gravimeter { Calibration, Interval, Observation }
+import time
+
+fn main() {
+  rows = [
+    Interval { start: 2000, base: 2046.9, factor: 1.02345 },
+    Interval { start: 2100, base: 2149.245, factor: 1.02331 },
+  ]
+  calibration = Calibration.new(rows, 2200)  // The last interval ends at 2200.
+  Console.print("{calibration.convert(2110.5, 3)}")  // 2159.990
+
+  start = time.parse("2026-06-01T08:00:00Z") else panic("that's a valid time")
+  observations = [
+    Observation { station: "Base", time: start, reading: 2090 },
+    Observation { station: "Ridge", time: start + 30m, reading: 2110.5 },
+    Observation { station: "Base", time: start + 1h, reading: 2090.02 },
+  ]
+  ledger = gravimeter.reduce_loop(calibration, observations, :per_hour(0.015), 3)
+  for entry in ledger.entries { Console.print("{entry.station} {entry.value} {entry.difference}") }
+  Console.print("misclosure {ledger.misclosure}")  // misclosure 0.006
+}
+```
+
+demo/main.stet is a longer example, which `stet run demo/main.stet` builds and runs.
+
+## The calls
+| Call | What it does | Fails with |
+|-|-|-|
+| `Calibration.new(intervals, end)` | Checks a table. In each interval, a value is `base + (reading - start) × factor`. | `TableError`: no intervals, a factor that isn't positive, starts that don't rise to `end`, or a boundary where two intervals disagree |
+| `calibration.convert(reading, places)` | Converts one reading, to between 0 and 18 decimal places. With 18, the value is exact. | `OutsideTable`, if the reading is below the first start or above `end` |
+| `reduce_loop(calibration, observations, drift, places)` | Returns a `Ledger`, with a value and a difference for each observation, the `misclosure`, and the `raw_misclosure` before drift. | `LoopError`: fewer than two observations, a last station that isn't the first, time that runs backward, a reading outside the table, or `:from_closure` on a loop that takes no time |
+
+| Drift | What's subtracted from each value |
+|-|-|
+| `:uncorrected` | Nothing |
+| `:per_hour(rate)` | `rate` mGal for each hour since the first observation |
+| `:from_closure` | The steady drift that brings the last value back to the first |
+
+Differences and misclosures are subtractions of the reported values, which is why they add up.
+
+Readings, bases, factors and rates have up to nine digits on each side of the point, and a reading
+can't be negative. To get one from text, call `read_counter`, `read_base`, `read_factor` or
+`read_drift_rate`, which return none for a number that doesn't fit, and never round it. A result is a
+`Milligals`, which is `units / 10^places` and prints with all of its places.
+
+## What's proved
+- A table is accepted exactly when it has an interval, its factors are positive, its starts rise to
+  its end, and its intervals agree at every boundary. A boundary that an error names is one where they
+  disagree.
+- Every reading in the table is converted, and one on a boundary gets the same value from either
+  neighbor.
+- A converted reading or a station's value is the exact value, less any exact drift, rounded once,
+  half to even.
+- A higher reading never converts to a lower value, at the same number of places.
+- A loop that returns to its starting reading with no drift closes to exactly zero. So does any loop
+  whose drift is taken from its closure.
+- The differences between any two entries of a ledger add up to exactly the difference of their values.
+- A loop is refused only for the reasons above, and no call overflows or panics.
+
+## What's only tested
+Reading numbers from text, how values and errors print, which error is chosen, and an error's details
+apart from the boundary.
+Whole loops are also compared with a model in big integers, up to the largest numbers and times.

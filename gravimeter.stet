@@ -12,12 +12,6 @@ import ./calibration as tables
 import ./milligals { is_rounded }
 import ./slope { Slope, StationValue }
 
-pub type FactorNumber = tables.FactorNumber
-
-pub type BaseNumber = tables.BaseNumber
-
-pub type CounterNumber = tables.CounterNumber
-
 pub type Milligals = milligals.Milligals
 pub type Places = milligals.Places
 
@@ -30,6 +24,11 @@ pub type TableError = tables.TableError
 pub type OutOfOrder = tables.OutOfOrder
 pub type BoundaryMismatch = tables.BoundaryMismatch
 pub type OutsideTable = tables.OutsideTable
+
+// The Decimals beneath Counter, Base and Factor, without their ranges.
+pub type CounterNumber = tables.CounterNumber
+pub type BaseNumber = tables.BaseNumber
+pub type FactorNumber = tables.FactorNumber
 
 pub data Observation { station: Text, time: Moment, reading: Counter }
 

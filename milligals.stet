@@ -42,6 +42,7 @@ pub fn Unrounded.round(self, places: Places) -> Milligals {
 
 // The size of the last reported place, in exact units.
 fn last_place(places: Places) -> Int {
+  claim result == Int(10).power(exact_places - places)
   claim 1 <= result <= 1_000_000_000_000_000_000
 
   Int(10).pow(exact_places - places)

@@ -1,5 +1,8 @@
 // Rules that compare several calls. This file is only here for its proofs, and can't be imported.
 
+// gravimeter.stet doesn't import this file, so its own `must be proved` doesn't reach these claims.
+must be proved
+
 import ./calibration { Calibration, Counter, starts_rise }
 import ./gravimeter { Drift, Ledger, Observation, can_reduce, reduce_loop }
 import ./milligals { Milligals, Places, is_rounded }

@@ -64,7 +64,7 @@ can't be negative. To get one from text, call `read_counter`, `read_base`, `read
 - A loop that returns to its starting reading with no drift closes to exactly zero. So does any loop
   whose drift is taken from its closure.
 - The differences between any two entries of a ledger add up to exactly the difference of their values.
-- A loop is refused only for the reasons above, and no call overflows or panics.
+- A loop is refused only for the reasons above, and no call overflows, panics or runs forever.
 
 ## What's only tested
 Reading numbers from text, how values and errors print, which error is chosen, and an error's details

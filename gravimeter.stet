@@ -7,6 +7,7 @@ pub module
 
 must be proved
 must not panic
+must terminate
 
 import ./calibration as tables
 import ./milligals { is_rounded }

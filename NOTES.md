@@ -20,3 +20,4 @@
 - An error's text counts observations from 1, and its `index` counts them from 0.
 - A table with several wrong boundaries is rejected for the lowest. Its factors and order are checked first.
 - A base has nine places, so a table can't have a boundary whose exact value needs more. One at a whole counter unit never does, if the table starts at one.
+- A number in text may have a sign, spare zeros or an exponent, as in "2.0935e3". Spaces and commas are refused.

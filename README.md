@@ -64,9 +64,11 @@ can't be negative. To get one from text, call `read_counter`, `read_base`, `read
 - A loop that returns to its starting reading with no drift closes to exactly zero. So does any loop
   whose drift is taken from its closure.
 - The differences between any two entries of a ledger add up to exactly the difference of their values.
+- Each `read_` call returns exactly the number that its whole text spells, or none if there's no such
+  number in its range. What a text spells is decided by Stet's own `decimal.read`.
 - A loop is refused only for the reasons above, and no call overflows, panics or runs forever.
 
 ## What's only tested
-Reading numbers from text, how values and errors print, which error is chosen, and an error's details
+How values and errors print, which error is chosen, and an error's details
 apart from the boundary.
 Whole loops are also compared with a model in big integers, up to the largest numbers and times.

@@ -9,6 +9,7 @@ must be proved
 must not panic
 must terminate
 
+import decimal
 import ./calibration as tables
 import ./milligals { is_rounded }
 import ./slope { Slope, StationValue }
@@ -71,10 +72,29 @@ LoopError is Shown {
 }
 
 // Each of these returns none if the text isn't a number, is out of range, or would need rounding.
-pub fn read_counter(text: Str) -> Counter? { Counter.of(try tables.CounterNumber.read(text)) }
-pub fn read_base(text: Str) -> Base? { Base.of(try tables.BaseNumber.read(text)) }
-pub fn read_factor(text: Str) -> Factor? { Factor.of(try tables.FactorNumber.read(text)) }
-pub fn read_drift_rate(text: Str) -> DriftRate? { DriftRate.of(try DriftRateNumber.read(text)) }
+pub fn read_counter(text: Str) -> Counter? {
+  claim every counter: Counter { (result == counter) == spells(text, counter.units) }
+
+  Counter.of(try tables.CounterNumber.read(text))
+}
+
+pub fn read_base(text: Str) -> Base? {
+  claim every base: Base { (result == base) == spells(text, base.units) }
+
+  Base.of(try tables.BaseNumber.read(text))
+}
+
+pub fn read_factor(text: Str) -> Factor? {
+  claim every factor: Factor { (result == factor) == spells(text, factor.units) }
+
+  Factor.of(try tables.FactorNumber.read(text))
+}
+
+pub fn read_drift_rate(text: Str) -> DriftRate? {
+  claim every drift_rate: DriftRate { (result == drift_rate) == spells(text, drift_rate.units) }
+
+  DriftRate.of(try DriftRateNumber.read(text))
+}
 
 // Works out the value at each station of a loop, which has to end at the station where it began.
 pub fn reduce_loop(
@@ -272,3 +292,6 @@ pub spec fn Ledger.is_balanced(self, places: Places) -> Bool {
     and @misclosure.places == places
     and @misclosure.units == @entries[@entries.size - 1].value.units - @entries[0].value.units
 }
+
+// Whether the whole of `text` is a decimal number that's exactly `units / 10^9`.
+pub spec fn spells(text: Str, units: Int) -> Bool { decimal.read(text, 9) == units }

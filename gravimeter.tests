@@ -103,8 +103,34 @@ test "numbers are read from text exactly" {
   expect read_drift_rate("-0.015") == -0.015
 }
 
+test "every digit is read, up to both ends of each range" {
+  expect read_counter("2093.123456789") == 2093.123456789
+  expect read_counter("0") == 0
+
+  top = "999999999.999999999"
+  expect read_counter(top) == 999_999_999.999999999
+  expect read_base(top) == 999_999_999.999999999
+  expect read_factor(top) == 999_999_999.999999999
+  expect read_drift_rate(top) == 999_999_999.999999999
+  expect read_factor("-{top}") == -999_999_999.999999999
+  expect read_drift_rate("-{top}") == -999_999_999.999999999
+}
+
+test "a number may have a sign, spare zeros or an exponent" {
+  text = each("+2093.5", "0000000000002093.5", "2093.50000000000000000000", "2.0935e3")
+  expect read_counter(text) == 2093.5 and read_base(text) == 2093.5
+  expect read_factor(text) == 2093.5 and read_drift_rate(text) == 2093.5
+}
+
+test "text that's only partly a number is refused" {
+  text =
+    each(" 2093.5", "2093.5 ", "2093,5", "2,093.5", "2093.5.1", "2093.123456789 mGal", "-", ".")
+  expect read_counter(text) is none and read_base(text) is none
+  expect read_factor(text) is none and read_drift_rate(text) is none
+}
+
 test "text that doesn't fit is refused, and isn't rounded" {
-  text = each("", "dial", "1.0000000001", "1000000000", "-1000000000")
+  text = each("", "dial", "1.0000000001", "999999999.9999999991", "1000000000", "-1000000000")
   expect read_counter(text) is none and read_base(text) is none
   expect read_factor(text) is none and read_drift_rate(text) is none
   expect read_counter("-0.001") is none

@@ -54,10 +54,10 @@ can't be negative. To get one from text, call `read_counter`, `read_base`, `read
 
 ## What's proved
 - A table is accepted exactly when it has an interval, its factors are positive, its starts rise to
-  its end, and its intervals agree at every boundary. A boundary that an error names is one where they
-  disagree.
+  its end, and its intervals agree at every boundary. An error holds the first wrong factor or start,
+  or else the lowest wrong boundary and the exact value from each side of it.
 - Every reading in the table is converted, and one on a boundary gets the same value from either
-  neighbor.
+  neighbor. Any other is refused, with an error that holds the reading and both ends of the table.
 - A converted reading or a station's value is the exact value, less any exact drift, rounded once,
   half to even.
 - A higher reading never converts to a lower value, at the same number of places.
@@ -69,6 +69,5 @@ can't be negative. To get one from text, call `read_counter`, `read_base`, `read
 - A loop is refused only for the reasons above, and no call overflows, panics or runs forever.
 
 ## What's only tested
-How values and errors print, which error is chosen, and an error's details
-apart from the boundary.
+How values and errors print, and a `LoopError`'s case and details.
 Whole loops are also compared with a model in big integers, up to the largest numbers and times.

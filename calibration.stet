@@ -70,11 +70,7 @@ fn brief<T: Shown>(number: T) -> Text { "{number}".without_trailing_zeros() }
 pub fn Calibration.new(intervals: [Interval], end: Counter) -> Calibration fails TableError {
   claim succeeds == is_sound(intervals, end)
   claim if succeeds { result.intervals == intervals and result.end == end }
-  claim if fails :boundary_mismatch(found) {
-    any i in 1..intervals.size {
-      found.boundary == intervals[i].start and not agree(intervals[i - 1], intervals[i])
-    }
-  }
+  claim if fails TableError(error) { error.is_first_fault(intervals, end) }
 
   if intervals.is_empty() { fail :empty }
   for at, interval in intervals {
@@ -99,12 +95,15 @@ pub fn Calibration.convert(self, reading: Counter, places: Places) -> Milligals 
     result.places == places and is_rounded(result, @value_at(reading), 1)
   }
 
+  claim if fails OutsideTable(error) { error.describes(self, reading) }
+
   @check_covers(reading)
   Unrounded { whole: @exact_at(reading) }.round(places)
 }
 
 internal fn Calibration.check_covers(self, reading: Counter) fails OutsideTable {
   claim succeeds == @covers(reading)
+  claim if fails OutsideTable(error) { error.describes(self, reading) }
 
   first = @intervals[0].start
   if reading < first or reading > @end { fail OutsideTable { reading, first, last: @end } }
@@ -165,6 +164,56 @@ pub spec fn is_sound(intervals: [Interval], end: Counter) -> Bool {
 
 spec fn agree(below: Interval, above: Interval) -> Bool {
   below.line_at(above.start) == above.line_at(above.start)
+}
+
+// Whether this is the first thing that's wrong with a table, and has the table's own numbers. Each
+// row's factor and order come first, and then the boundaries.
+pub spec fn TableError.is_first_fault(self, intervals: [Interval], end: Counter) -> Bool {
+  match self {
+    :empty => intervals.size == 0
+    :factor_not_positive(interval) => any at in 0..intervals.size {
+      interval == intervals[at] and interval.factor <= 0 and rows_rise(intervals, end, at)
+    }
+    :out_of_order(pair) => any at in 0..intervals.size {
+      pair.start == intervals[at].start
+        and pair.next == end_of(intervals, end, at)
+        and pair.next <= pair.start
+        and intervals[at].factor > 0
+        and rows_rise(intervals, end, at)
+    }
+    :boundary_mismatch(found) => rows_rise(intervals, end, intervals.size)
+      and any at in 1..intervals.size {
+        found.describes(intervals[at - 1], intervals[at])
+          and every i in 1..at { agree(intervals[i - 1], intervals[i]) }
+      }
+  }
+}
+
+// Whether each of the first `count` intervals has a positive factor, and ends above its start.
+spec fn rows_rise(intervals: [Interval], end: Counter, count: Int) -> Bool {
+  every i in 0..count {
+    intervals[i].factor > 0 and intervals[i].start < end_of(intervals, end, i)
+  }
+}
+
+pub spec fn end_of(intervals: [Interval], end: Counter, at: Int) -> Counter {
+  intervals.get(at + 1)?.start else end
+}
+
+spec fn BoundaryMismatch.describes(self, below: Interval, above: Interval) -> Bool {
+  not agree(below, above)
+    and @boundary == above.start
+    and @from_below.units == below.line_at(@boundary)
+    and @from_above.units == above.line_at(@boundary)
+    and @from_below.places == 18
+    and @from_above.places == 18
+}
+
+pub spec fn OutsideTable.describes(self, calibration: Calibration, reading: Counter) -> Bool {
+  not calibration.covers(reading)
+    and @reading == reading
+    and @first == calibration.intervals[0].start
+    and @last == calibration.end
 }
 
 pub proof fn starts_rise(intervals: [Interval], end: Counter) {

@@ -65,6 +65,14 @@ test "a factor has to be positive, even the last, which no boundary checks" {
   expect Calibration.new(intervals, 300) fails :factor_not_positive(_)
 }
 
+test "a wrong factor or order is named before a wrong boundary that's lower" {
+  var intervals = rows()
+  intervals[1].base = 102.346
+  expect refusal(intervals, 150) == "the table goes from 200 to 150, which isn't higher"
+  intervals[2].factor = 0
+  expect refusal(intervals, 150) == "the interval at 200 has a factor of 0, which isn't positive"
+}
+
 test "a reading is converted by its own interval" {
   calibration = Calibration.new(rows(), 300)
   expect "{calibration.convert(50, 4)}" == "51.1725"
@@ -81,7 +89,8 @@ test "a reading on a boundary or an end of the table is converted" {
 
 test "a reading outside the table is refused" {
   calibration = Calibration.new(rows()[1..], 300)
-  expect calibration.convert(99.999999999, 3) fails OutsideTable { first: 100, last: 300, .. }
+  reading: Counter = each(0, 99.999999999, 300.000000001, 999_999_999.999999999)
+  expect calibration.convert(reading, 3) fails OutsideTable { first: 100, last: 300, .. }
   expect calibration.convert(300.000000001, 3) fails OutsideTable { reading: 300.000000001, .. }
   expect "{OutsideTable { reading: 300.5, first: 100, last: 300 }}"
     == "reading 300.5 is outside the table, which covers 100 to 300"

@@ -3,7 +3,7 @@
 // gravimeter.stet doesn't import this file, so its own `must be proved` doesn't reach these claims.
 must be proved
 
-import ./calibration { Calibration, Counter, starts_rise }
+import ./calibration { Calibration, Counter, end_of, starts_rise }
 import ./gravimeter { Drift, Ledger, Observation, can_reduce, reduce_loop }
 import ./milligals { Milligals, Places, is_rounded }
 
@@ -16,7 +16,9 @@ pub proof fn either_neighbor_gives_the_value(
   places: Places,
 ) {
   require at < calibration.intervals.size
-  require calibration.intervals[at].start <= reading <= end_of(calibration, at)
+  require calibration.intervals[at].start
+    <= reading
+    <= end_of(calibration.intervals, calibration.end, at)
 
   claim is_rounded(
     calibration.convert(reading, places),
@@ -126,13 +128,11 @@ proof fn ends_are_equal(
   claim ledger.entries[0].value == ledger.entries[last].value
 }
 
-spec fn end_of(calibration: Calibration, at: Int) -> Counter {
-  calibration.intervals.get(at + 1)?.start else calibration.end
-}
-
 proof fn value_is_on_line(calibration: Calibration, at: Size, reading: Counter) {
   require at < calibration.intervals.size
-  require calibration.intervals[at].start <= reading <= end_of(calibration, at)
+  require calibration.intervals[at].start
+    <= reading
+    <= end_of(calibration.intervals, calibration.end, at)
 
   claim calibration.covers(reading)
   claim calibration.value_at(reading) == calibration.intervals[at].line_at(reading)
@@ -148,7 +148,7 @@ proof fn exact_values_rise(calibration: Calibration, low: Counter, high: Counter
 
   // Go to the end of the interval that holds `low`, and carry on from there.
   at = calibration.intervals.find_last_where(interval => interval.start <= low) else 0
-  next = min(end_of(calibration, at), high)
+  next = min(end_of(calibration.intervals, calibration.end, at), high)
   value_is_on_line(calibration, at, low)
   value_is_on_line(calibration, at, next)
   if next < high { exact_values_rise(calibration, next, high) }

@@ -66,8 +66,10 @@ can't be negative. To get one from text, call `read_counter`, `read_base`, `read
 - The differences between any two entries of a ledger add up to exactly the difference of their values.
 - Each `read_` call returns exactly the number that its whole text spells, or none if there's no such
   number in its range. What a text spells is decided by Stet's own `decimal.read`.
-- A loop is refused only for the reasons above, and no call overflows, panics or runs forever.
+- A loop is refused exactly when one of the reasons in the table applies. The error gives the first
+  that does, and holds the first observation with that fault, its station and its reading's error.
+- No call overflows, panics or runs forever.
 
 ## What's only tested
-How values and errors print, and a `LoopError`'s case and details.
+How values and errors print.
 Whole loops are also compared with a model in big integers, up to the largest numbers and times.

@@ -104,6 +104,7 @@ pub fn reduce_loop(
   places: Places,
 ) -> Ledger fails LoopError {
   claim succeeds == can_reduce(calibration, observations, drift)
+  claim if fails LoopError(error) { error.is_first_fault(calibration, observations, drift) }
   claim if succeeds {
     result.entries.size == observations.size and result.is_balanced(places)
   }
@@ -239,6 +240,37 @@ pub spec fn is_loop(observations: [Observation]) -> Bool {
 
 pub spec fn is_covered(calibration: Calibration, observations: [Observation]) -> Bool {
   every observation in observations { calibration.covers(observation.reading) }
+}
+
+// Whether this is the first thing that's wrong with a loop, in the order of the cases, and names
+// the first observation that has that fault.
+pub spec fn LoopError.is_first_fault(
+  self,
+  calibration: Calibration,
+  observations: [Observation],
+  drift: Drift,
+) -> Bool {
+  if observations.size < 2 { return self is :too_short }
+  start = observations[0]
+  end = observations[observations.size - 1]
+  match self {
+    :too_short => false
+    :not_closed(first, last) => first == start.station and last == end.station and first != last
+    :time_runs_back(index, station) => start.station == end.station
+      and 0 < index < observations.size
+      and station == observations[index].station
+      and observations[index].time < observations[index - 1].time
+      and every i in 1..index { observations[i - 1].time <= observations[i].time }
+    :outside_table(index, station, cause) => is_loop(observations)
+      and index < observations.size
+      and station == observations[index].station
+      and cause.describes(calibration, observations[index].reading)
+      and every i in 0..index { calibration.covers(observations[i].reading) }
+    :no_time_elapsed => is_loop(observations)
+      and is_covered(calibration, observations)
+      and drift is :from_closure
+      and start.time == end.time
+  }
 }
 
 // Whether `value` is the exact value of observation `at`, less its exact drift, rounded once.

@@ -60,6 +60,29 @@ test "a reading outside the table is named by its observation" {
     == "observation 2, at B: reading 209 is outside the table, which covers 2000 to 2200"
 }
 
+test "the first observation that's out of order is named, with its own station" {
+  observations = [
+    seen("A", 0m, 2090),
+    seen("B", 5m, 2090),
+    seen("C", 4m, 2090),
+    seen("D", 3m, 2090),
+    seen("A", 9m, 2090),
+  ]
+  expect reduce_loop(meter(), observations, :uncorrected, 3) fails :time_runs_back(2, "C")
+  expect refusal(observations) == "observation 3, at C, is earlier than the one before it"
+}
+
+test "the first reading outside the table is named, even if it's above the end" {
+  observations = [seen("A", 0m, 2090), seen("B", 1m, 2200.5), seen("A", 2m, 209)]
+  expect refusal(observations)
+    == "observation 2, at B: reading 2200.5 is outside the table, which covers 2000 to 2200"
+}
+
+test "station names are compared exactly" {
+  expect refusal([seen("Base", 0m, 2090), seen("base", 1m, 2090)])
+    == "the loop starts at Base, but ends at base"
+}
+
 test "a known drift is subtracted, counting from the first observation" {
   observations = [seen("A", 8h, 10), seen("B", 510m, 20), seen("A", 10h, 10.05)]
   ledger = reduce_loop(unit_meter(), observations, :per_hour(0.02), 3)

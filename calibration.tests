@@ -73,6 +73,28 @@ test "a wrong factor or order is named before a wrong boundary that's lower" {
   expect refusal(intervals, 150) == "the interval at 200 has a factor of 0, which isn't positive"
 }
 
+test "an error prints every digit of its numbers" {
+  top: Counter = 999_999_999.999999999
+  first = Interval {
+    start: 0.000000001,
+    base: 999_999_999.999999999,
+    factor: 999_999_999.999999999,
+  }
+
+  second = Interval { start: 999_999_999.999999998, base: -0.000000001, factor: 1 }
+  expect refusal([first, second], top)
+    == "the intervals disagree at boundary 999999999.999999998: "
+      + "the one below gives 1000000000999999995.999999999000000003 mGal, "
+      + "and the one above gives -0.000000001 mGal"
+  expect refusal([second, first], top)
+    == "the table goes from 999999999.999999998 to 0.000000001, which isn't higher"
+  expect refusal([Interval { ..second, factor: -999_999_999.999999999 }], top)
+    == "the interval at 999999999.999999998 has a factor of -999999999.999999999, which isn't positive"
+  expect "{OutsideTable { reading: top, first: first.start, last: second.start }}"
+    == "reading 999999999.999999999 is outside the table, "
+      + "which covers 0.000000001 to 999999999.999999998"
+}
+
 test "a reading is converted by its own interval" {
   calibration = Calibration.new(rows(), 300)
   expect "{calibration.convert(50, 4)}" == "51.1725"

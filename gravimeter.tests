@@ -119,6 +119,24 @@ test "a loop that takes no time gives no drift from its closure" {
   expect reduce_loop(unit_meter(), observations, :from_closure, 3) fails :no_time_elapsed
 }
 
+test "each error of a loop has its own text" {
+  cause = OutsideTable { reading: 0.5, first: 1.25, last: 70 }
+  errors: List<LoopError> = [
+    :too_short,
+    :not_closed("Base", "Ridge"),
+    :time_runs_back(4, "Quarry"),
+    :outside_table(0, "Bridge", cause),
+    :no_time_elapsed,
+  ]
+  expect errors.map(error => "{error}") == [
+    "a loop needs at least two observations",
+    "the loop starts at Base, but ends at Ridge",
+    "observation 5, at Quarry, is earlier than the one before it",
+    "observation 1, at Bridge: reading 0.5 is outside the table, which covers 1.25 to 70",
+    "the loop starts and ends at the same time, so its closure gives no drift",
+  ]
+}
+
 test "numbers are read from text exactly" {
   expect read_counter("2093.417") == 2093.417
   expect read_base("-999999999.999999999") == -999_999_999.999999999

@@ -68,8 +68,9 @@ can't be negative. To get one from text, call `read_counter`, `read_base`, `read
   number in its range. What a text spells is decided by Stet's own `decimal.read`.
 - A loop is refused exactly when one of the reasons in the table applies. The error gives the first
   that does, and holds the first observation with that fault, its station and its reading's error.
+- A `Milligals` prints as exactly its value, with its sign and all of its places.
 - No call overflows, panics or runs forever.
 
 ## What's only tested
-How values and errors print.
+How errors print.
 Whole loops are also compared with a model in big integers, up to the largest numbers and times.

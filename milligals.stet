@@ -13,8 +13,15 @@ pub data Milligals { units: i128, places: Places }
 // Prints every place, as in "-0.050".
 pub Milligals is Shown {
   fn text(self) -> Text {
+    claim result == fixed_point_text(@units, @places)
+
     sign = if @units < 0 { "-" } else { "" }
     digits = @units.text().trim_prefix("-").pad_start(@places + 1, '0')
+    spec magnitude = max(@units, -@units)
+    proof digits_split(magnitude, @places)
+    proof padding_is_zeros(magnitude, @places + 1)
+    proof trimmed_digits(@units)
+    prove digits == zero_padded(magnitude, @places + 1)
     if @places == 0 { return "{sign}{digits}" }
     "{sign}{digits.first_bytes(digits.size - @places)}.{digits.last_bytes(@places)}"
   }
@@ -56,4 +63,48 @@ pub spec fn is_rounded(value: Milligals, numerator: Int, denominator: Int) -> Bo
   step = Int(10).power(exact_places - value.places) * denominator
   error = value.units * step - numerator
   if value.units % 2 == 0 { -step <= 2 * error <= step } else { -step < 2 * error < step }
+}
+
+// A number's padded digits are those of its whole part, followed by those of its fraction.
+proof fn digits_split(n: Int, places: Int) {
+  require n >= 0, places >= 0
+  claim if places > 0 {
+    zero_padded(n, places + 1)
+        == decimal(n / pow10(places)) + zero_padded(n % pow10(places), places)
+      and zero_padded(n % pow10(places), places).size == places
+  }
+
+  decreases places
+
+  if places > 0 { last_digit(n, places) }
+  if places > 1 {
+    digits_split(n / 10, places - 1)
+    last_digit(n % pow10(places), places - 1)
+    prove n / 10 / pow10(places - 1) == n / pow10(places)
+    prove n % pow10(places) / 10 == n / 10 % pow10(places - 1)
+    prove n % pow10(places) % 10 == n % 10
+  }
+}
+
+proof fn last_digit(n: Int, width: Int) {
+  require n >= 0, width >= 1
+  claim zero_padded(n, width + 1) == zero_padded(n / 10, width) + decimal(n % 10)
+}
+
+proof fn padding_is_zeros(n: Int, width: Int) {
+  require n >= 0
+  claim decimal(n).pad_start(width, '0') == zero_padded(n, width)
+
+  ascii_counts_bytes(decimal(n))
+}
+
+proof fn ascii_counts_bytes(text: [u8]) {
+  require every byte in text { byte < 128 }
+  claim text.char_count() == text.size
+
+  if text.size > 0 { ascii_counts_bytes(text[..text.size - 1]) }
+}
+
+proof fn trimmed_digits(units: i128) {
+  claim units.text().trim_prefix("-") == decimal(max(units, -units))
 }

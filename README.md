@@ -59,7 +59,10 @@ can't be negative. To get one from text, call `read_counter`, `read_base`, `read
 - Every reading in the table is converted, and one on a boundary gets the same value from either
   neighbor. Any other is refused, with an error that holds the reading and both ends of the table.
 - A converted reading or a station's value is the exact value, less any exact drift, rounded once,
-  half to even.
+  half to even. With 18 places, a converted reading is exact. With no drift, a station's value is
+  what `convert` gives its reading.
+- Rounding doesn't build up along a loop. The difference between any two of its values misses the
+  exact difference by at most one unit of the last place.
 - A higher reading never converts to a lower value, at the same number of places.
 - A loop that returns to its starting reading with no drift closes to exactly zero. So does any loop
   whose drift is taken from its closure.

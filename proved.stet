@@ -101,6 +101,70 @@ pub proof fn differences_add_up(
     == entries[to].value.units - entries[from].value.units
 }
 
+pub proof fn eighteen_places_are_exact(calibration: Calibration, reading: Counter) {
+  require calibration.covers(reading)
+
+  claim calibration.convert(reading, 18).units == calibration.value_at(reading)
+}
+
+// So a reading gets the same value at every visit, in every loop.
+pub proof fn without_drift_a_station_is_its_reading(
+  calibration: Calibration,
+  observations: [Observation],
+  drift: Drift,
+  places: Places,
+  at: Size,
+) {
+  require can_reduce(calibration, observations, drift), at < observations.size
+  require drift == :uncorrected or drift == :per_hour(0)
+
+  claim reduce_loop(calibration, observations, drift, places).entries[at].value
+    == calibration.convert(observations[at].reading, places)
+
+  rounding_has_one_answer(
+    reduce_loop(calibration, observations, drift, places).entries[at].value,
+    calibration.convert(observations[at].reading, places),
+    calibration.value_at(observations[at].reading),
+    gravimeter.drift_period(observations, drift),
+  )
+}
+
+// Rounding doesn't build up along a loop. However far apart two entries are, the difference of
+// their values is within one unit of the last place of the exact one. Both sides are multiplied by
+// `period`.
+pub proof fn rounding_never_builds_up(
+  calibration: Calibration,
+  observations: [Observation],
+  drift: Drift,
+  places: Places,
+  from: Size,
+  to: Size,
+) {
+  require can_reduce(calibration, observations, drift), from <= to < observations.size
+
+  spec entries = reduce_loop(calibration, observations, drift, places).entries
+  spec period = gravimeter.drift_period(observations, drift)
+  spec unit = Int(10).power(18 - places) * period
+  spec exact_from = corrected_value(calibration, observations, drift, from)
+  spec exact_to = corrected_value(calibration, observations, drift, to)
+  spec reported = entries[to].value.units - entries[from].value.units
+  claim -unit <= reported * unit - (exact_to - exact_from) <= unit
+
+  two_roundings_lose_one_unit(entries[from].value, exact_from, entries[to].value, exact_to, period)
+}
+
+// An observation's exact value less its exact drift, multiplied by the drift's period.
+spec fn corrected_value(
+  calibration: Calibration,
+  observations: [Observation],
+  drift: Drift,
+  at: Int,
+) -> Int {
+  since = observations[at].time.micros() - observations[0].time.micros()
+  calibration.value_at(observations[at].reading) * gravimeter.drift_period(observations, drift)
+    - gravimeter.drift_amount(calibration, observations, drift) * since
+}
+
 // If the drift accounts for all of the change in a loop's reading, its ends have the same value.
 proof fn ends_are_equal(
   calibration: Calibration,
@@ -159,4 +223,25 @@ proof fn rounding_keeps_order(low: Milligals, exact_low: Int, high: Milligals, e
   require low.places == high.places, exact_low <= exact_high
 
   claim low.units <= high.units
+}
+
+proof fn rounding_has_one_answer(scaled: Milligals, plain: Milligals, exact: Int, scale: Int) {
+  require is_rounded(scaled, exact * scale, scale), is_rounded(plain, exact, 1)
+  require scaled.places == plain.places, scale > 0
+
+  claim scaled == plain
+}
+
+proof fn two_roundings_lose_one_unit(
+  from: Milligals,
+  exact_from: Int,
+  to: Milligals,
+  exact_to: Int,
+  denominator: Int,
+) {
+  require is_rounded(from, exact_from, denominator), is_rounded(to, exact_to, denominator)
+  require from.places == to.places
+
+  spec unit = Int(10).power(18 - to.places) * denominator
+  claim -unit <= (to.units - from.units) * unit - (exact_to - exact_from) <= unit
 }

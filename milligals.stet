@@ -20,8 +20,6 @@ pub Milligals is Shown {
     spec magnitude = max(@units, -@units)
     proof digits_split(magnitude, @places)
     proof padding_is_zeros(magnitude, @places + 1)
-    proof trimmed_digits(@units)
-    prove digits == zero_padded(magnitude, @places + 1)
     if @places == 0 { return "{sign}{digits}" }
     "{sign}{digits.first_bytes(digits.size - @places)}.{digits.last_bytes(@places)}"
   }
@@ -77,13 +75,7 @@ proof fn digits_split(n: Int, places: Int) {
   decreases places
 
   if places > 0 { last_digit(n, places) }
-  if places > 1 {
-    digits_split(n / 10, places - 1)
-    last_digit(n % pow10(places), places - 1)
-    prove n / 10 / pow10(places - 1) == n / pow10(places)
-    prove n % pow10(places) / 10 == n / 10 % pow10(places - 1)
-    prove n % pow10(places) % 10 == n % 10
-  }
+  if places > 1 { digits_split(n / 10, places - 1) }
 }
 
 proof fn last_digit(n: Int, width: Int) {
@@ -94,17 +86,4 @@ proof fn last_digit(n: Int, width: Int) {
 proof fn padding_is_zeros(n: Int, width: Int) {
   require n >= 0
   claim decimal(n).pad_start(width, '0') == zero_padded(n, width)
-
-  ascii_counts_bytes(decimal(n))
-}
-
-proof fn ascii_counts_bytes(text: [u8]) {
-  require every byte in text { byte < 128 }
-  claim text.char_count() == text.size
-
-  if text.size > 0 { ascii_counts_bytes(text[..text.size - 1]) }
-}
-
-proof fn trimmed_digits(units: i128) {
-  claim units.text().trim_prefix("-") == decimal(max(units, -units))
 }

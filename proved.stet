@@ -213,6 +213,8 @@ proof fn exact_values_rise(calibration: Calibration, low: Counter, high: Counter
   // Go to the end of the interval that holds `low`, and carry on from there.
   at = calibration.intervals.find_last_where(interval => interval.start <= low) else 0
   next = min(end_of(calibration.intervals, calibration.end, at), high)
+
+  // Both readings are on this interval's line, which rises.
   value_is_on_line(calibration, at, low)
   value_is_on_line(calibration, at, next)
   if next < high { exact_values_rise(calibration, next, high) }

@@ -19,5 +19,5 @@
 - Station names are compared exactly, so a loop from "Base" to "base" isn't closed.
 - An error's text counts observations from 1, and its `index` counts them from 0.
 - A table with several wrong boundaries is rejected for the lowest. Its factors and order are checked first.
-- A base has nine places, so a table can't have a boundary whose exact value needs more. One at a whole counter unit never does, if the table starts at one.
+- A base has nine places, so a table can't have a boundary whose exact value needs more. None does if every interval starts at a whole counter unit.
 - A number in text may have a sign, spare zeros or an exponent, as in "2.0935e3". Spaces and commas are refused.

@@ -48,6 +48,17 @@ test "a disagreement in the eighteenth place is enough" {
       + "the one below gives 5.000000000000000001 mGal, and the one above gives 5 mGal"
 }
 
+test "after a start that isn't whole, a boundary can need more places than a base has" {
+  intervals = [
+    Interval { start: 0, base: 0, factor: 2 },
+    Interval { start: 0.5, base: 1, factor: 0.000000001 },
+    Interval { start: 1, base: 1, factor: 1 },
+  ]
+  expect refusal(intervals, 2)
+    == "the intervals disagree at boundary 1: "
+      + "the one below gives 1.0000000005 mGal, and the one above gives 1 mGal"
+}
+
 test "a table needs an interval" { expect refusal([], 300) == "the table has no intervals" }
 
 test "a table's starts have to rise to its end" {

@@ -67,6 +67,8 @@ can't be negative. To get one from text, call `read_counter`, `read_base`, `read
 - A loop that returns to its starting reading with no drift closes to exactly zero. So does any loop
   whose drift is taken from its closure.
 - The differences between any two entries of a ledger add up to exactly the difference of their values.
+- The misclosure is the last value less the first. The raw one is the same, of what `convert` gives
+  those two readings.
 - Each `read_` call returns exactly the number that its whole text spells, or none if there's no such
   number in its range. What a text spells is decided by Stet's own `decimal.read`.
 - A loop is refused exactly when one of the reasons in the table applies. The error gives the first
@@ -74,6 +76,19 @@ can't be negative. To get one from text, call `read_counter`, `read_base`, `read
 - A `Milligals` prints as exactly its value, with its sign and all of its places.
 - No call overflows, panics or runs forever.
 
+`stet prove` fails if any of these is left to tests. The proofs assume that Stet's standard library
+keeps its own claims, and that memory doesn't run out. They're about what the calls return: a `Ledger`
+or a `Milligals` is plain data, which a caller can build or change.
+
+## What's checked at run time
+The package's own code has no check that can panic. But a `Counter`, `Base`, `Factor`, `DriftRate` or
+`Places` that a caller makes from a plain number is checked in the caller's code, which panics if it's
+out of range. The `read_` calls, and ones such as `Counter.of`, return none instead.
+
 ## What's only tested
-How errors print.
-Whole loops are also compared with a model in big integers, up to the largest numbers and times.
+- The text of each error, and of the numbers in it.
+- That the ranges are as wide as this page says, and which spellings of a number are accepted.
+- That a new program can add the package, and run the example above.
+
+In case a claim and the code share a mistake, rounding and whole loops are also compared with a model
+in big integers, up to the largest numbers and times.

@@ -57,7 +57,7 @@ can't be negative. To get one from text, call `read_counter`, `read_base`, `read
   its end, and its intervals agree at every boundary. An error holds the first wrong factor or start,
   or else the lowest wrong boundary and the exact value from each side of it.
 - Every reading in the table is converted, and one on a boundary gets the same value from either
-  neighbor. Any other is refused, with an error that holds the reading and both ends of the table.
+  neighbor. One outside it is refused, with an error that holds the reading and the table's ends.
 - A converted reading or a station's value is the exact value, less any exact drift, rounded once,
   half to even. With 18 places, a converted reading is exact. With no drift, a station's value is
   what `convert` gives its reading.
@@ -71,8 +71,8 @@ can't be negative. To get one from text, call `read_counter`, `read_base`, `read
   those two readings.
 - Each `read_` call returns exactly the number that its whole text spells, or none if there's no such
   number in its range. What a text spells is decided by Stet's own `decimal.read`.
-- A loop is refused exactly when one of the reasons in the table applies. The error gives the first
-  that does, and holds the first observation with that fault, its station and its reading's error.
+- A loop is refused exactly when one of the reasons under "The calls" applies. The error gives the
+  first that does. For a wrong time or reading, it names the first such observation and its station.
 - A `Milligals` prints as exactly its value, with its sign and all of its places.
 - No call overflows, panics or runs forever.
 

@@ -1,0 +1,42 @@
+// A surveyor finds a mistake by an error's text, so it has to give the error's own numbers and
+// names, whatever they are.
+
+import decimal { Unbounded }
+import gravimeter { BoundaryMismatch, Interval, LoopError, OutOfOrder, OutsideTable, TableError }
+
+const punctuation = ascii_set(",:")
+
+fn numbers_in(text: Str) -> List<Unbounded> {
+  text.words().filter_map(word => Unbounded.read(word.trim_chars(punctuation)))
+}
+
+test "a table's error gives the boundary, and the value from each side" (found: BoundaryMismatch) {
+  expected = numbers_in("{found.boundary} {found.from_below} {found.from_above}")
+  expect expected.size == 3
+  expect numbers_in("{TableError.boundary_mismatch(found)}") == expected
+}
+
+test "a table's error gives the row that's wrong" (row: Interval, pair: OutOfOrder) {
+  expect numbers_in("{TableError.factor_not_positive(row)}")
+    == [Unbounded.of(row.start), Unbounded.of(row.factor)]
+  expect numbers_in("{TableError.out_of_order(pair)}")
+    == [Unbounded.of(pair.start), Unbounded.of(pair.next)]
+}
+
+test "a refused reading's error gives it, and the table's ends" (error: OutsideTable) {
+  expect numbers_in("{error}")
+    == [Unbounded.of(error.reading), Unbounded.of(error.first), Unbounded.of(error.last)]
+}
+
+test "a loop's error counts its observation from 1, and gives whole station names" (
+  index: Size,
+  station: Text,
+  other: Text,
+  cause: OutsideTable,
+) {
+  named = "observation {index + 1}, at {station}"
+  expect "{LoopError.time_runs_back(index, station)}".starts_with("{named}, ")
+  expect "{LoopError.outside_table(index, station, cause)}" == "{named}: {cause}"
+  expect "{LoopError.not_closed(station, other)}"
+    == "the loop starts at {station}, but ends at {other}"
+}

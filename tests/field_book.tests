@@ -1,0 +1,37 @@
+// Uses the package as another program does, with every number read from text.
+
+import gravimeter { Calibration, Interval, Observation }
+
+fn row(start: Str, base: Str, factor: Str) -> Interval {
+  Interval {
+    start: gravimeter.read_counter(start) else panic("the test's starts are valid"),
+    base: gravimeter.read_base(base) else panic("the test's bases are valid"),
+    factor: gravimeter.read_factor(factor) else panic("the test's factors are valid"),
+  }
+}
+
+fn seen(station: Str, after: Duration, dial: Str) -> Observation {
+  reading = gravimeter.read_counter(dial) else panic("the test's readings are valid")
+  Observation { station, time: Moment.epoch() + after, reading }
+}
+
+test "a table, a loop and a drift that are typed in give a ledger" {
+  rows = [row("2000", "2046.9", "1.02345"), row("2100", "2149.245", "1.02331")]
+  visits = [seen("Base", 0m, "2090"), seen("Ridge", 30m, "2110.5"), seen("Base", 1h, "2090.02")]
+  rate = gravimeter.read_drift_rate("0.015") else panic("that's a valid rate")
+  ledger = gravimeter.reduce_loop(Calibration.new(rows, 2200), visits, :per_hour(rate), 3)
+  expect ledger.entries.map(entry => "{entry.value}") == ["2139.010", "2159.982", "2139.016"]
+  expect "{ledger.misclosure} {ledger.raw_misclosure}" == "0.006 0.021"
+}
+
+test "a table with rounded bases is rejected, until it has the base that the error gives" {
+  first = row("2000", "2046.90", "1.02345")
+  _ = Calibration.new([first, row("2100", "2149.24", "1.02331")], 2200) catch e {
+    :boundary_mismatch(found) = e else panic("only the boundary is wrong")
+    mended = Calibration.new([first, row("2100", "{found.from_below}", "1.02331")], 2200)
+    expect mended.intervals[1].base == 2149.245
+    return
+  }
+
+  panic("the table was accepted")
+}

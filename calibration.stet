@@ -72,15 +72,7 @@ pub fn Calibration.new(intervals: [Interval], end: Counter) -> Calibration fails
   claim if succeeds { result.intervals == intervals and result.end == end }
   claim if fails TableError(error) { error.is_first_fault(intervals, end) }
 
-  if intervals.is_empty() { fail :empty }
-  for at, interval in intervals {
-    next = intervals.get(at + 1)?.start else end
-    if interval.factor <= 0 { fail :factor_not_positive(interval) }
-    if next <= interval.start {
-      fail :out_of_order(OutOfOrder { start: interval.start, next })
-    }
-  }
-
+  check_rows(intervals, end)
   for at in 1..intervals.size {
     if mismatch(intervals[at - 1], intervals[at]) is some(found) { fail :boundary_mismatch(found) }
   }
@@ -117,6 +109,18 @@ internal fn Calibration.exact_at(self, reading: Counter) -> ExactValue {
   proof starts_rise(@intervals, @end)
   started = @intervals.partition_point(interval => interval.start <= reading)
   @intervals[started - 1].exact_at(reading)
+}
+
+// Checks everything about a table but its bases.
+fn check_rows(intervals: [Interval], end: Counter) fails TableError {
+  if intervals.is_empty() { fail :empty }
+  for at, interval in intervals {
+    next = intervals.get(at + 1)?.start else end
+    if interval.factor <= 0 { fail :factor_not_positive(interval) }
+    if next <= interval.start {
+      fail :out_of_order(OutOfOrder { start: interval.start, next })
+    }
+  }
 }
 
 fn mismatch(below: Interval, above: Interval) -> BoundaryMismatch? {

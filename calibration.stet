@@ -8,6 +8,7 @@ import ./milligals { Milligals, Places, Unrounded, is_rounded }
 pub type CounterNumber = Decimal(9)
 pub type BaseNumber = Decimal(9)
 pub type FactorNumber = Decimal(9)
+pub type AllowanceNumber = Decimal(9)
 
 // A position of the dial, in counter units.
 pub type Counter = CounterNumber where 0 <= it < 1_000_000_000
@@ -18,7 +19,10 @@ pub type Base = BaseNumber where -1_000_000_000 < it < 1_000_000_000
 // In mGal per counter unit. A table rejects one that isn't positive, with an error that says where.
 pub type Factor = FactorNumber where -1_000_000_000 < it < 1_000_000_000
 
-// A converted reading in exact units. The bound follows from the three ranges above.
+// How far a printed base may be from the one that's worked out, in mGal.
+pub type Allowance = AllowanceNumber where 0 <= it < 1_000_000_000
+
+// A converted reading in exact units. The bound follows from Counter, Base and Factor.
 pub type ExactValue = i128 where -(1 << 120) <= it <= 1 << 120
 
 // A row of the table. It runs from its start to the next row's.
@@ -54,6 +58,24 @@ TableError is Shown {
   }
 }
 
+// What's wrong with a base of a printed table. `worked_out` is exact.
+pub type BaseError =
+  | beyond_allowance(boundary: Counter, worked_out: Milligals, printed: Base)
+  | does_not_fit(boundary: Counter, worked_out: Milligals)
+
+BaseError is Shown {
+  fn text(self) -> Text {
+    match self {
+      :beyond_allowance(boundary, worked_out, printed) =>
+        "the base at boundary {brief(boundary)} works out to {brief(worked_out)} mGal, "
+          + "and the printed {brief(printed)} mGal is further from that than the allowance"
+      :does_not_fit(boundary, worked_out) =>
+        "the base at boundary {brief(boundary)} works out to {brief(worked_out)} mGal, "
+          + "which doesn't fit in nine digits on each side of the point"
+    }
+  }
+}
+
 // A reading that the table doesn't cover. It covers `first` to `last`, including both.
 pub data OutsideTable { reading: Counter, first: Counter, last: Counter }
 
@@ -75,6 +97,21 @@ pub fn Calibration.new(intervals: [Interval], end: Counter) -> Calibration fails
   check_rows(intervals, end)
   for at in 1..intervals.size {
     if mismatch(intervals[at - 1], intervals[at]) is some(found) { fail :boundary_mismatch(found) }
+  }
+
+  Calibration { intervals, end }
+}
+
+// Takes a table as its maker printed it, with rounded bases. Each base after the first is worked
+// out exactly, and the printed one only has to be within `allowance` of that. It names the lowest
+// boundary that's wrong, if the factors and the order are right.
+pub fn Calibration.from_printed(rows: [Interval], end: Counter, allowance: Allowance) -> Calibration
+    fails TableError | BaseError {
+  check_rows(rows, end)
+  var intervals: List<Interval> = [rows[0]]
+  for at in 1..rows.size {
+    base = work_out_base(intervals[at - 1], rows[at], allowance)
+    intervals.push(Interval { ..rows[at], base })
   }
 
   Calibration { intervals, end }
@@ -130,6 +167,24 @@ fn mismatch(below: Interval, above: Interval) -> BoundaryMismatch? {
   from_above = Milligals { units: above.exact_at(above.start), places: milligals.exact_places }
   if from_below == from_above { return none }
   BoundaryMismatch { boundary: above.start, from_below, from_above }
+}
+
+// Returns the base that makes a printed row agree with the interval below it.
+fn work_out_base(below: Interval, row: Interval, allowance: Allowance) -> Base fails BaseError {
+  require below.factor > 0, below.start <= row.start
+
+  exact = below.exact_at(row.start)
+  worked_out = Milligals { units: exact, places: milligals.exact_places }
+  miss = exact - i128(row.base.units) * 1_000_000_000
+  if max(miss, -miss) > i128(allowance.units) * 1_000_000_000 {
+    fail :beyond_allowance(row.start, worked_out, row.base)
+  }
+
+  if exact % 1_000_000_000 != 0 { fail :does_not_fit(row.start, worked_out) }
+
+  // It's within the allowance of a base, so an Int holds it.
+  Base.of(BaseNumber.units(Int(exact / 1_000_000_000)))
+    else fail :does_not_fit(row.start, worked_out)
 }
 
 // Returns the value that this interval gives to a reading, in exact units.

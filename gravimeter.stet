@@ -20,17 +20,20 @@ pub type Places = milligals.Places
 pub type Counter = tables.Counter
 pub type Base = tables.Base
 pub type Factor = tables.Factor
+pub type Allowance = tables.Allowance
 pub type Interval = tables.Interval
 pub type Calibration = tables.Calibration
 pub type TableError = tables.TableError
 pub type OutOfOrder = tables.OutOfOrder
 pub type BoundaryMismatch = tables.BoundaryMismatch
+pub type BaseError = tables.BaseError
 pub type OutsideTable = tables.OutsideTable
 
-// The Decimals beneath Counter, Base and Factor, without their ranges.
+// The Decimals beneath Counter, Base, Factor and Allowance, without their ranges.
 pub type CounterNumber = tables.CounterNumber
 pub type BaseNumber = tables.BaseNumber
 pub type FactorNumber = tables.FactorNumber
+pub type AllowanceNumber = tables.AllowanceNumber
 
 pub data Observation { station: Text, time: Moment, reading: Counter }
 

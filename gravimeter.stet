@@ -93,6 +93,12 @@ pub fn read_factor(text: Str) -> Factor? {
   Factor.of(try tables.FactorNumber.read(text))
 }
 
+pub fn read_allowance(text: Str) -> Allowance? {
+  claim every allowance: Allowance { (result == allowance) == spells(text, allowance.units) }
+
+  Allowance.of(try tables.AllowanceNumber.read(text))
+}
+
 pub fn read_drift_rate(text: Str) -> DriftRate? {
   claim every drift_rate: DriftRate { (result == drift_rate) == spells(text, drift_rate.units) }
 

@@ -142,17 +142,20 @@ test "numbers are read from text exactly" {
   expect read_base("-999999999.999999999") == -999_999_999.999999999
   expect read_factor("1.02345") == 1.02345
   expect read_drift_rate("-0.015") == -0.015
+  expect read_allowance("0.005") == 0.005
 }
 
 test "every digit is read, up to both ends of each range" {
   expect read_counter("2093.123456789") == 2093.123456789
   expect read_counter("0") == 0
+  expect read_allowance("0") == 0
 
   top = "999999999.999999999"
   expect read_counter(top) == 999_999_999.999999999
   expect read_base(top) == 999_999_999.999999999
   expect read_factor(top) == 999_999_999.999999999
   expect read_drift_rate(top) == 999_999_999.999999999
+  expect read_allowance(top) == 999_999_999.999999999
   expect read_factor("-{top}") == -999_999_999.999999999
   expect read_drift_rate("-{top}") == -999_999_999.999999999
 }
@@ -161,6 +164,7 @@ test "a number may have a sign, spare zeros or an exponent" {
   text = each("+2093.5", "0000000000002093.5", "2093.50000000000000000000", "2.0935e3")
   expect read_counter(text) == 2093.5 and read_base(text) == 2093.5
   expect read_factor(text) == 2093.5 and read_drift_rate(text) == 2093.5
+  expect read_allowance(text) == 2093.5
 }
 
 test "text that's only partly a number is refused" {
@@ -168,11 +172,14 @@ test "text that's only partly a number is refused" {
     each(" 2093.5", "2093.5 ", "2093,5", "2,093.5", "2093.5.1", "2093.123456789 mGal", "-", ".")
   expect read_counter(text) is none and read_base(text) is none
   expect read_factor(text) is none and read_drift_rate(text) is none
+  expect read_allowance(text) is none
 }
 
 test "text that doesn't fit is refused, and isn't rounded" {
   text = each("", "dial", "1.0000000001", "999999999.9999999991", "1000000000", "-1000000000")
   expect read_counter(text) is none and read_base(text) is none
   expect read_factor(text) is none and read_drift_rate(text) is none
+  expect read_allowance(text) is none
   expect read_counter("-0.001") is none
+  expect read_allowance("-0.000000001") is none
 }

@@ -35,3 +35,9 @@ test "a table with rounded bases is rejected, until it has the base that the err
 
   panic("the table was accepted")
 }
+
+test "a table with rounded bases is accepted with an allowance that's typed in" {
+  rows = [row("2000", "2046.90", "1.02345"), row("2100", "2149.24", "1.02331")]
+  allowance = gravimeter.read_allowance("0.005") else panic("that's a valid allowance")
+  expect Calibration.from_printed(rows, 2200, allowance).intervals[1].base == 2149.245
+}

@@ -2,7 +2,10 @@
 // names, whatever they are.
 
 import decimal { Unbounded }
-import gravimeter { BoundaryMismatch, Interval, LoopError, OutOfOrder, OutsideTable, TableError }
+import gravimeter {
+  Base, BaseError, BoundaryMismatch, Counter, Interval, LoopError, Milligals, OutOfOrder,
+  OutsideTable, TableError,
+}
 
 const punctuation = ascii_set(",:")
 
@@ -21,6 +24,17 @@ test "a table's error gives the row that's wrong" (row: Interval, pair: OutOfOrd
     == [Unbounded.of(row.start), Unbounded.of(row.factor)]
   expect numbers_in("{TableError.out_of_order(pair)}")
     == [Unbounded.of(pair.start), Unbounded.of(pair.next)]
+}
+
+test "a base's error gives the boundary, the worked-out base and any printed one" (
+  boundary: Counter,
+  worked_out: Milligals,
+  printed: Base,
+) {
+  expected = numbers_in("{boundary} {worked_out} {printed}")
+  expect expected.size == 3
+  expect numbers_in("{BaseError.beyond_allowance(boundary, worked_out, printed)}") == expected
+  expect numbers_in("{BaseError.does_not_fit(boundary, worked_out)}") == expected[..2]
 }
 
 test "a refused reading's error gives it, and the table's ends" (error: OutsideTable) {

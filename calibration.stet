@@ -107,11 +107,31 @@ pub fn Calibration.new(intervals: [Interval], end: Counter) -> Calibration fails
 // boundary that's wrong, if the factors and the order are right.
 pub fn Calibration.from_printed(rows: [Interval], end: Counter, allowance: Allowance) -> Calibration
     fails TableError | BaseError {
+  // The rules in proved.stet need to know that this call returns.
+  claim never panics
+  claim terminates
+
+  claim succeeds == is_acceptable(rows, end, allowance)
+  claim if succeeds { result.intervals.size == rows.size and result.end == end }
+  claim if succeeds {
+    every i, interval in result.intervals { interval.is_worked_out_from(rows, i) }
+  }
+
+  claim if fails TableError(error) {
+    error is not :boundary_mismatch(_) and error.is_first_fault(rows, end)
+  }
+
+  claim if fails BaseError(error) { error.is_first_fault(rows, end, allowance) }
+
   check_rows(rows, end)
-  var intervals: List<Interval> = [rows[0]]
+  var intervals = copy rows
   for at in 1..rows.size {
-    base = work_out_base(intervals[at - 1], rows[at], allowance)
-    intervals.push(Interval { ..rows[at], base })
+    invariant intervals.size == rows.size
+    invariant every i in 0..at { intervals[i].is_worked_out_from(rows, i) }
+    invariant every i in at..rows.size { intervals[i] == rows[i] }
+    invariant bases_pass(rows, allowance, at)
+
+    intervals[at].base = work_out_base(intervals[at - 1], rows[at], allowance)
   }
 
   Calibration { intervals, end }
@@ -266,6 +286,75 @@ spec fn BoundaryMismatch.describes(self, below: Interval, above: Interval) -> Bo
     and @from_above.units == above.line_at(@boundary)
     and @from_below.places == 18
     and @from_above.places == 18
+}
+
+// The base of row `at` in exact units: the first base, plus the width times the factor of each
+// interval below it.
+pub spec fn worked_out_base(rows: [Interval], at: Int) -> Int {
+  if not (0 <= at < rows.size) { return 0 }
+  if at == 0 { return rows[0].base.units * 1_000_000_000 }
+  width = rows[at].start.units - rows[at - 1].start.units
+  worked_out_base(rows, at - 1) + width * rows[at - 1].factor.units
+}
+
+// Whether this is the printed row `at`, with its worked-out base.
+pub spec fn Interval.is_worked_out_from(self, rows: [Interval], at: Int) -> Bool {
+  0 <= at < rows.size
+    and @start == rows[at].start
+    and @factor == rows[at].factor
+    and @base.units * 1_000_000_000 == worked_out_base(rows, at)
+}
+
+// Whether a printed table's factors are positive, its starts rise to its end, and every base
+// passes.
+pub spec fn is_acceptable(rows: [Interval], end: Counter, allowance: Allowance) -> Bool {
+  rows.size > 0 and rows_rise(rows, end, rows.size) and bases_pass(rows, allowance, rows.size)
+}
+
+// Whether each of the first `count` worked-out bases is near enough to its printed one, and fits.
+spec fn bases_pass(rows: [Interval], allowance: Allowance, count: Int) -> Bool {
+  every i in 1..count {
+    is_within(worked_out_base(rows, i), rows[i].base, allowance)
+      and fits_in_base(worked_out_base(rows, i))
+  }
+}
+
+spec fn is_within(exact: Int, printed: Base, allowance: Allowance) -> Bool {
+  (printed.units - allowance.units) * 1_000_000_000
+    <= exact
+    <= (printed.units + allowance.units) * 1_000_000_000
+}
+
+// Whether this many exact units have at most nine digits on each side of the point.
+spec fn fits_in_base(exact: Int) -> Bool {
+  exact % 1_000_000_000 == 0 and -Int(10).power(27) < exact < Int(10).power(27)
+}
+
+// Whether this is about the lowest wrong boundary of a table whose factors and order are right.
+pub spec fn BaseError.is_first_fault(
+  self,
+  rows: [Interval],
+  end: Counter,
+  allowance: Allowance,
+) -> Bool {
+  rows_rise(rows, end, rows.size) and any at in 1..rows.size {
+    bases_pass(rows, allowance, at) and @describes(rows[at], worked_out_base(rows, at), allowance)
+  }
+}
+
+spec fn BaseError.describes(self, row: Interval, exact: Int, allowance: Allowance) -> Bool {
+  match self {
+    :beyond_allowance(boundary, worked_out, printed) => not is_within(exact, row.base, allowance)
+      and boundary == row.start
+      and worked_out.units == exact
+      and worked_out.places == 18
+      and printed == row.base
+    :does_not_fit(boundary, worked_out) => is_within(exact, row.base, allowance)
+      and not fits_in_base(exact)
+      and boundary == row.start
+      and worked_out.units == exact
+      and worked_out.places == 18
+  }
 }
 
 pub spec fn OutsideTable.describes(self, calibration: Calibration, reading: Counter) -> Bool {

@@ -3,7 +3,10 @@
 // gravimeter.stet doesn't import this file, so its own `must be proved` doesn't reach these claims.
 must be proved
 
-import ./calibration { Calibration, Counter, end_of, starts_rise }
+import ./calibration {
+  Allowance, Calibration, Counter, Interval, end_of, is_acceptable, is_sound, starts_rise,
+  worked_out_base,
+}
 import ./gravimeter { Drift, Ledger, Observation, can_reduce, reduce_loop }
 import ./milligals { Milligals, Places, is_rounded }
 
@@ -46,6 +49,28 @@ pub proof fn higher_reading_is_never_lower(
     calibration.convert(high, places),
     calibration.value_at(high),
   )
+}
+
+pub proof fn printed_table_stays_as_given(rows: [Interval], end: Counter, allowance: Allowance) {
+  require is_acceptable(rows, end, allowance)
+
+  spec used = Calibration.from_printed(rows, end, allowance)
+  claim used.intervals.size == rows.size and used.intervals[0] == rows[0] and used.end == end
+  claim every i, interval in used.intervals {
+    interval.start == rows[i].start
+      and interval.factor == rows[i].factor
+      and -allowance.units <= interval.base.units - rows[i].base.units <= allowance.units
+  }
+}
+
+// `from_printed` and `new` claim to succeed on just the tables that these two describe.
+pub proof fn zero_allowance_is_strict(rows: [Interval], end: Counter) {
+  claim is_acceptable(rows, end, 0) == is_sound(rows, end)
+  claim if is_sound(rows, end) {
+    Calibration.from_printed(rows, end, 0) == Calibration.new(rows, end)
+  }
+
+  if is_sound(rows, end) { sound_bases_are_worked_out(rows, end, rows.size) }
 }
 
 pub proof fn same_reading_closes_to_zero(
@@ -190,6 +215,16 @@ proof fn ends_are_equal(
       and (drift == :uncorrected or drift == :per_hour(0)))
 
   claim ledger.entries[0].value == ledger.entries[last].value
+}
+
+proof fn sound_bases_are_worked_out(rows: [Interval], end: Counter, count: Size) {
+  require is_sound(rows, end), count <= rows.size
+
+  claim every i in 0..count {
+    worked_out_base(rows, i) == rows[i].base.units * 1_000_000_000
+  }
+
+  if count > 0 { sound_bases_are_worked_out(rows, end, count - 1) }
 }
 
 proof fn value_is_on_line(calibration: Calibration, at: Size, reading: Counter) {

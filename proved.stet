@@ -69,8 +69,6 @@ pub proof fn zero_allowance_is_strict(rows: [Interval], end: Counter) {
   claim if is_sound(rows, end) {
     Calibration.from_printed(rows, end, 0) == Calibration.new(rows, end)
   }
-
-  if is_sound(rows, end) { sound_bases_are_worked_out(rows, end, rows.size) }
 }
 
 pub proof fn same_reading_closes_to_zero(
@@ -215,16 +213,6 @@ proof fn ends_are_equal(
       and (drift == :uncorrected or drift == :per_hour(0)))
 
   claim ledger.entries[0].value == ledger.entries[last].value
-}
-
-proof fn sound_bases_are_worked_out(rows: [Interval], end: Counter, count: Size) {
-  require is_sound(rows, end), count <= rows.size
-
-  claim every i in 0..count {
-    worked_out_base(rows, i) == rows[i].base.units * 1_000_000_000
-  }
-
-  if count > 0 { sound_bases_are_worked_out(rows, end, count - 1) }
 }
 
 proof fn value_is_on_line(calibration: Calibration, at: Size, reading: Counter) {

@@ -32,10 +32,46 @@ fn main() {
 
 demo/main.stet is a longer example, which `stet run demo/main.stet` builds and runs.
 
+## A table as it's printed
+Makers round each base that they print, so it misses the interval below by a little, and
+`Calibration.new` rejects the table. Give it to `Calibration.from_printed`, with an allowance in mGal:
+
+```stet
+import survey/gravimeter { Calibration, Interval }
+
+fn main() {
+  printed = [
+    Interval { start: 2000, base: 2046.90, factor: 1.02345 },
+    Interval { start: 2100, base: 2149.24, factor: 1.02331 },
+    Interval { start: 2200, base: 2251.58, factor: 1.02318 },
+  ]
+  calibration = Calibration.from_printed(printed, 2300, 0.005)
+  Console.print("{calibration.intervals[1].base}")  // 2149.245000000
+  Console.print("{calibration.convert(2300, 3)}")  // 2353.894
+}
+```
+
+The first base, the starts, the factors and the end are used as given. Each later base is worked out
+exactly, as the worked-out base before it plus that interval's width times its factor. The printed
+one only catches typing mistakes: if it's further from the worked-out one than the allowance, the
+table is rejected. The result is an ordinary calibration, whose `intervals` have the worked-out bases.
+
+Choose the smallest allowance that the maker's rounding needs, since a mistake within it goes unseen:
+
+| With bases printed to 0.01 mGal | Allowance |
+|-|-|
+| A table from an exact first base | 0.005 |
+| An excerpt whose first base is itself rounded | 0.01 |
+
+Those suppose that the maker worked out the bases from the factors as they're printed. An error names
+the boundary where a mistake first shows, and the mistake may be in a start, a factor or the first
+base below it. No boundary checks the last row's factor.
+
 ## The calls
 | Call | What it does | Fails with |
 |-|-|-|
 | `Calibration.new(intervals, end)` | Checks a table. In each interval, a value is `base + (reading - start) × factor`. | `TableError`: no intervals, a factor that isn't positive, starts that don't rise to `end`, or a boundary where two intervals disagree |
+| `Calibration.from_printed(rows, end, allowance)` | Works out a printed table's later bases, and checks the printed ones against them. | First `TableError`, for the first three reasons above. Then `BaseError`, at the lowest wrong boundary: `:beyond_allowance`, or else `:does_not_fit` if the worked-out base needs more than nine digits on either side of the point |
 | `calibration.convert(reading, places)` | Converts one reading, to between 0 and 18 decimal places. With 18, the value is exact. | `OutsideTable`, if the reading is below the first start or above `end` |
 | `reduce_loop(calibration, observations, drift, places)` | Returns a `Ledger`, with a value and a difference for each observation, the `misclosure`, and the `raw_misclosure` before drift. | `LoopError`: fewer than two observations, a last station that isn't the first, time that runs backward, a reading outside the table, or `:from_closure` on a loop that takes no time |
 
@@ -47,15 +83,29 @@ demo/main.stet is a longer example, which `stet run demo/main.stet` builds and r
 
 Differences and misclosures are subtractions of the reported values, which is why they add up.
 
-Readings, bases, factors and rates have up to nine digits on each side of the point, and a reading
-can't be negative. To get one from text, call `read_counter`, `read_base`, `read_factor` or
-`read_drift_rate`, which return none for a number that doesn't fit, and never round it. A result is a
-`Milligals`, which is `units / 10^places` and prints with all of its places.
+Readings, bases, factors, allowances and rates have up to nine digits on each side of the point, and
+a reading or an allowance can't be negative. To get one from text, call `read_counter`, `read_base`,
+`read_factor`, `read_allowance` or `read_drift_rate`, which return none for a number that doesn't fit,
+and never round it. A result is a `Milligals`, which is `units / 10^places` and prints with all of its
+places.
+
+Since a base has nine places, each interval but the last needs a width times its factor that fits in
+nine places too. It always does if the starts are whole. If they aren't, it's enough that the width
+and the factor have at most nine places between them. A width of 0.5 with a factor of 1.000000001
+gives 0.5000000005, and neither call accepts that table.
 
 ## What's proved
-- A table is accepted exactly when it has an interval, its factors are positive, its starts rise to
-  its end, and its intervals agree at every boundary. An error holds the first wrong factor or start,
-  or else the lowest wrong boundary and the exact value from each side of it.
+- `Calibration.new` accepts a table exactly when it has an interval, its factors are positive, its
+  starts rise to its end, and its intervals agree at every boundary. An error holds the first wrong
+  factor or start, or else the lowest wrong boundary and the exact value from each side of it.
+- `Calibration.from_printed` accepts a table exactly when it has an interval, its factors are positive,
+  its starts rise to its end, and each worked-out base fits and is within the allowance of the printed
+  one. An error holds the first wrong factor or start, or else the lowest wrong boundary and its exact
+  worked-out base. If that misses the allowance, the error says so, and holds the printed base too.
+- In an accepted printed table, each base that's used is exactly the worked-out one, and is within
+  the allowance of the printed one. The first base, the starts, the factors and the end are as given.
+- With an allowance of zero, the two calls accept the same tables, and make equal calibrations.
+- Every rule below holds however the calibration was made.
 - Every reading in the table is converted, and one on a boundary gets the same value from either
   neighbor. One outside it is refused, with an error that holds the reading and the table's ends.
 - A converted reading or a station's value is the exact value, less any exact drift, rounded once,
@@ -81,14 +131,15 @@ keeps its own claims, and that memory doesn't run out. They're about what the ca
 or a `Milligals` is plain data, which a caller can build or change.
 
 ## What's checked at run time
-The package's own code has no check that can panic. But a `Counter`, `Base`, `Factor`, `DriftRate` or
-`Places` that a caller makes from a plain number is checked in the caller's code, which panics if it's
-out of range. The `read_` calls, and ones such as `Counter.of`, return none instead.
+The package's own code has no check that can panic. But a `Counter`, `Base`, `Factor`, `Allowance`,
+`DriftRate` or `Places` that a caller makes from a plain number is checked in the caller's code, which
+panics if it's out of range. The `read_` calls, and ones such as `Counter.of`, return none instead.
 
 ## What's only tested
 - The text of each error, and of the numbers in it.
 - That the ranges are as wide as this page says, and which spellings of a number are accepted.
-- That a new program can add the package, and run the example above.
+- That the allowances suggested above are enough, on drawn tables of 70 rows and their excerpts.
+- That a new program can add the package, and run the examples above.
 
-In case a claim and the code share a mistake, rounding and whole loops are also compared with a model
-in big integers, up to the largest numbers and times.
+In case a claim and the code share a mistake, rounding, printed tables and whole loops are also
+compared with a model in big integers, up to the largest numbers and times.

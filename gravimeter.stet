@@ -42,6 +42,15 @@ pub type DriftRateNumber = Decimal(9)
 // In mGal per hour. It's positive if the meter reads higher as time passes.
 pub type DriftRate = DriftRateNumber where -1_000_000_000 < it < 1_000_000_000
 
+pub type GravityNumber = Decimal(9)
+pub type CorrectionNumber = Decimal(9)
+
+// A station's known gravity, in mGal.
+pub type Gravity = GravityNumber where -1_000_000_000 < it < 1_000_000_000
+
+// What's added to a converted reading for the tide and the meter's height, in mGal.
+pub type Correction = CorrectionNumber where -1_000_000_000 < it < 1_000_000_000
+
 // The drift to subtract from each value, counted from the loop's first observation.
 // `from_closure` is the steady drift that brings the last value back to the first.
 pub type Drift = uncorrected | per_hour(DriftRate) | from_closure
@@ -103,6 +112,18 @@ pub fn read_drift_rate(text: Str) -> DriftRate? {
   claim every drift_rate: DriftRate { (result == drift_rate) == spells(text, drift_rate.units) }
 
   DriftRate.of(try DriftRateNumber.read(text))
+}
+
+pub fn read_gravity(text: Str) -> Gravity? {
+  claim every gravity: Gravity { (result == gravity) == spells(text, gravity.units) }
+
+  Gravity.of(try GravityNumber.read(text))
+}
+
+pub fn read_correction(text: Str) -> Correction? {
+  claim every correction: Correction { (result == correction) == spells(text, correction.units) }
+
+  Correction.of(try CorrectionNumber.read(text))
 }
 
 // Works out the value at each station of a loop, which has to end at the station where it began.

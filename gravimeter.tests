@@ -143,6 +143,8 @@ test "numbers are read from text exactly" {
   expect read_factor("1.02345") == 1.02345
   expect read_drift_rate("-0.015") == -0.015
   expect read_allowance("0.005") == 0.005
+  expect read_gravity("979812.345") == 979_812.345
+  expect read_correction("-0.012") == -0.012
 }
 
 test "every digit is read, up to both ends of each range" {
@@ -156,8 +158,12 @@ test "every digit is read, up to both ends of each range" {
   expect read_factor(top) == 999_999_999.999999999
   expect read_drift_rate(top) == 999_999_999.999999999
   expect read_allowance(top) == 999_999_999.999999999
+  expect read_gravity(top) == 999_999_999.999999999
+  expect read_correction(top) == 999_999_999.999999999
   expect read_factor("-{top}") == -999_999_999.999999999
   expect read_drift_rate("-{top}") == -999_999_999.999999999
+  expect read_gravity("-{top}") == -999_999_999.999999999
+  expect read_correction("-{top}") == -999_999_999.999999999
 }
 
 test "a number may have a sign, spare zeros or an exponent" {
@@ -165,6 +171,7 @@ test "a number may have a sign, spare zeros or an exponent" {
   expect read_counter(text) == 2093.5 and read_base(text) == 2093.5
   expect read_factor(text) == 2093.5 and read_drift_rate(text) == 2093.5
   expect read_allowance(text) == 2093.5
+  expect read_gravity(text) == 2093.5 and read_correction(text) == 2093.5
 }
 
 test "text that's only partly a number is refused" {
@@ -173,6 +180,7 @@ test "text that's only partly a number is refused" {
   expect read_counter(text) is none and read_base(text) is none
   expect read_factor(text) is none and read_drift_rate(text) is none
   expect read_allowance(text) is none
+  expect read_gravity(text) is none and read_correction(text) is none
 }
 
 test "text that doesn't fit is refused, and isn't rounded" {
@@ -180,6 +188,7 @@ test "text that doesn't fit is refused, and isn't rounded" {
   expect read_counter(text) is none and read_base(text) is none
   expect read_factor(text) is none and read_drift_rate(text) is none
   expect read_allowance(text) is none
+  expect read_gravity(text) is none and read_correction(text) is none
   expect read_counter("-0.001") is none
   expect read_allowance("-0.000000001") is none
 }

@@ -1,9 +1,12 @@
 // Converts a gravimeter's counter readings to milligals, in exact fixed point.
 //
 // Make a `Calibration` from the maker's table. Its `convert` takes one reading, and `reduce_loop`
-// turns a day's loop of timed readings into a ledger of station values.
+// turns a day's loop of timed readings into a ledger of station values. `reduce_survey` ties timed
+// readings to known stations, and gives each one's gravity.
 
 pub module
+
+part survey
 
 must be proved
 must not panic
@@ -11,7 +14,7 @@ must terminate
 
 import decimal
 import ./calibration as tables
-import ./milligals { is_rounded }
+import ./milligals { Unrounded, is_rounded }
 import ./slope { Slope, StationValue }
 
 pub type Milligals = milligals.Milligals
@@ -167,7 +170,7 @@ pub fn reduce_loop(
   raw_first = station_value(calibration, observations, :uncorrected, 0, places)
   raw_last = station_value(calibration, observations, :uncorrected, last, places)
   Ledger {
-    entries: entries_of(observations, values),
+    entries: List.filled_by(values.size, at => entry_at(observations[at].station, values, at)),
     misclosure: change(values[0], values[last]),
     raw_misclosure: change(raw_first, raw_last),
   }
@@ -234,14 +237,10 @@ fn slope_of(calibration: Calibration, observations: [Observation], drift: Drift)
 
 // Differences are taken between the reported values. If each were rounded by itself, they wouldn't
 // add up.
-fn entries_of(observations: [Observation], values: [StationValue]) -> List<Entry> {
-  require values.size == observations.size
+fn entry_at(station: Str, values: [StationValue], at: Size) -> Entry {
+  require at < values.size
 
-  List.filled_by(values.size, at => Entry {
-    station: observations[at].station,
-    value: values[at],
-    difference: change(values[max(at - 1, 0)], values[at]),
-  })
+  Entry { station, value: values[at], difference: change(values[max(at - 1, 0)], values[at]) }
 }
 
 fn change(from: StationValue, to: StationValue) -> Milligals {

@@ -1,23 +1,20 @@
 // Takes a steady drift out of a value, and only then rounds it.
 
-import ./calibration { ExactValue }
 import ./milligals { Milligals, Places, Unrounded, is_rounded }
 
 // No two Moments are further apart than this.
 pub type Microseconds = Int where 0 <= it <= 1 << 60
 
+// In exact units, with room for one corrected reading less another, and for their known gravities.
+pub type ExactSum = i128 where -(1 << 122) <= it <= 1 << 122
+
 // A drift of `rise` exact units in each `run` microseconds.
-pub data Slope { rise: i128, run: Microseconds } where run > 0, -(1 << 121) <= rise <= 1 << 121
+pub data Slope { rise: ExactSum, run: Microseconds } where run > 0
 
 // The bound leaves room to subtract one from another.
 pub type StationValue = Milligals where -(1 << 125) <= it.units <= 1 << 125
 
-pub fn Slope.correct(
-  self,
-  value: ExactValue,
-  elapsed: Microseconds,
-  places: Places,
-) -> StationValue {
+pub fn Slope.correct(self, value: ExactSum, elapsed: Microseconds, places: Places) -> StationValue {
   proved require @fits(elapsed)
   claim result.places == places and is_rounded(result, value * @run - @rise * elapsed, @run)
 
@@ -25,11 +22,11 @@ pub fn Slope.correct(
 }
 
 // Returns `value - rise * elapsed / run`.
-fn Slope.remove_from(self, value: ExactValue, elapsed: Microseconds) -> Unrounded {
+fn Slope.remove_from(self, value: ExactSum, elapsed: Microseconds) -> Unrounded {
   proved require @fits(elapsed)
   claim result.parts == @run
   claim result.whole * @run + result.part == value * @run - @rise * elapsed
-  claim -(1 << 123) <= result.whole <= 1 << 123
+  claim -(1 << 124) <= result.whole <= 1 << 124
 
   // `rise * elapsed` can need more than 128 bits, so the division comes first, and its remainder is
   // multiplied separately.
@@ -41,5 +38,5 @@ fn Slope.remove_from(self, value: ExactValue, elapsed: Microseconds) -> Unrounde
 
 // Whether the drift in this much time is small enough for a loop's sums to fit in 128 bits.
 pub spec fn Slope.fits(self, elapsed: Int) -> Bool {
-  -(1 << 121) * @run <= @rise * elapsed <= (1 << 121) * @run
+  -(1 << 122) * @run <= @rise * elapsed <= (1 << 122) * @run
 }

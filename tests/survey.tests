@@ -1,0 +1,176 @@
+// Surveys that are tied to known stations.
+
+import gravimeter {
+  Calibration, Correction, Counter, Interval, KnownStation, Survey, SurveyObservation,
+  reduce_survey,
+}
+
+// One milligal to each counter unit, so that a test's values can be read off its readings.
+fn unit_meter() -> Calibration {
+  Calibration.new([Interval { start: 0, base: 0, factor: 1 }], 1000)
+}
+
+fn network() -> List<KnownStation> {
+  [
+    KnownStation { name: "A", gravity: 100 },
+    KnownStation { name: "B", gravity: 150 },
+    KnownStation { name: "C", gravity: -7 },
+  ]
+}
+
+fn seen(
+  station: Str,
+  clock: Duration,
+  reading: Counter,
+  correction: Correction = 0,
+) -> SurveyObservation {
+  SurveyObservation { station, time: Moment.epoch() + clock, reading, correction }
+}
+
+fn gravities(survey: Survey) -> List<Text> { survey.entries.map(entry => "{entry.value}") }
+fn differences(survey: Survey) -> List<Text> { survey.entries.map(entry => "{entry.difference}") }
+
+fn refusal(known: [KnownStation], observations: [SurveyObservation]) -> Text {
+  _ = reduce_survey(unit_meter(), known, observations, 3) catch e { return "{e}" }
+  "accepted"
+}
+
+test "a day with corrections and a midday visit to the base gives gravities" {
+  printed = [
+    Interval { start: 2000, base: 2046.90, factor: 1.02345 },
+    Interval { start: 2100, base: 2149.24, factor: 1.02331 },
+    Interval { start: 2200, base: 2251.58, factor: 1.02318 },
+  ]
+  calibration = Calibration.from_printed(printed, 2300, 0.005)
+  known = [KnownStation { name: "Base", gravity: 979_812.345 }]
+  observations = [
+    seen("Base", 8h, 2090, 0.02),
+    seen("Ridge", 9h, 2210.5, 0.045),
+    seen("Base", 10h, 2090.03, 0.06),
+    seen("Quarry", 11h, 2051.306, 0.031),
+    seen("Base", 13h, 2090.05, -0.012),
+  ]
+  survey = reduce_survey(calibration, known, observations, 3)
+  expect survey.entries.map(entry => entry.station) == ["Base", "Ridge", "Base", "Quarry", "Base"]
+  expect gravities(survey) == ["979812.345", "979935.644", "979812.345", "979772.701", "979812.345"]
+  expect differences(survey) == ["0.000", "123.299", "-123.299", "-39.644", "39.644"]
+
+  afternoon = reduce_survey(calibration, known, observations[2..], 3)
+  expect gravities(afternoon) == ["979812.345", "979772.701", "979812.345"]
+}
+
+test "a survey may end at another known station" {
+  observations = [seen("A", 8h, 10), seen("X", 9h, 30), seen("Y", 10h, 45), seen("B", 11h, 60.1)]
+  survey = reduce_survey(unit_meter(), network(), observations, 3)
+  expect gravities(survey) == ["100.000", "119.967", "134.933", "150.000"]
+  expect differences(survey) == ["0.000", "19.967", "14.966", "15.067"]
+  expect gravities(reduce_survey(unit_meter(), network(), observations, 18))[1]
+    == "119.966666666666666667"
+}
+
+test "a gravity is rounded once, half to even, after its correction" {
+  observations = [
+    seen("A", 8h, 10),
+    seen("X", 8h + 10m, 15.0005),
+    seen("Y", 8h + 20m, 15.0015),
+    seen("Z", 8h + 30m, 15.0004, 0.0004),
+    seen("A", 9h, 10),
+  ]
+  survey = reduce_survey(unit_meter(), network(), observations, 3)
+  expect gravities(survey) == ["100.000", "105.000", "105.002", "105.001", "100.000"]
+}
+
+test "a known gravity with more places is rounded, and so is each offset" {
+  observations = [seen("A", 8h, 10.0029), seen("A", 9h, 10.0033), seen("A", 10h, 10.0037)]
+  known = [KnownStation { name: "A", gravity: 100.0025 }]
+  survey = reduce_survey(unit_meter(), known, observations, 3)
+  expect gravities(survey) == ["100.002", "100.002", "100.002"]
+}
+
+test "two control visits may share a time, unless an observation is between them" {
+  var observations = [
+    seen("A", 8h, 10),
+    seen("A", 8h, 10.004),
+    seen("X", 8h, 20),
+    seen("X", 9h, 20.003),
+    seen("A", 10h, 10.008),
+  ]
+  survey = reduce_survey(unit_meter(), network(), observations, 3)
+  expect gravities(survey) == ["100.000", "100.000", "109.996", "109.997", "100.000"]
+
+  observations.swap(1, 2)
+  expect reduce_survey(unit_meter(), network(), observations, 3) fails :no_time_elapsed(
+    0,
+    "A",
+    2,
+    "A",
+  )
+}
+
+test "the largest numbers are reduced exactly" {
+  widest = Interval { start: 0, base: 0, factor: 999_999_999.999999999 }
+  known = [
+    KnownStation { name: "A", gravity: 999_999_999.999999999 },
+    KnownStation { name: "B", gravity: -999_999_999.999999999 },
+  ]
+  observations = [
+    seen("A", 8h, 0, -999_999_999.999999999),
+    seen("X", 9h, 0),
+    seen("B", 11h, 999_999_999.999999999, 999_999_999.999999999),
+  ]
+  survey = reduce_survey(Calibration.new([widest], 999_999_999.999999999), known, observations, 18)
+  expect gravities(survey) == [
+    "999999999.999999999000000000",
+    "-333333332666666666.000000000666666667",
+    "-999999999.999999999000000000",
+  ]
+}
+
+test "a survey is refused for the first of its faults" {
+  var observations = [seen("X", 9h, 2000), seen("a", 8h, 10)]
+  expect refusal(network() + [KnownStation { name: "C", gravity: -7 }], observations)
+    == "the known station C is listed twice"
+
+  expect refusal(network(), observations)
+    == "observation 1, at X, isn't at a known station, and a survey has to start and end at one"
+
+  observations[0].station = "A"
+  expect refusal(network(), observations)
+    == "observation 2, at a, isn't at a known station, and a survey has to start and end at one"
+
+  observations[1].station = "B"
+  expect refusal(network(), observations)
+    == "observation 2, at B, is earlier than the one before it"
+
+  observations[1].time = Moment.epoch() + 10h
+  expect refusal(network(), observations)
+    == "observation 1, at A: reading 2000 is outside the table, which covers 0 to 1000"
+}
+
+test "the station whose second listing comes first is named, even with no observations" {
+  known = ["A", "B", "B", "A"].map(name => KnownStation { name, gravity: 100 })
+  expect reduce_survey(unit_meter(), known, [], 3) fails :listed_twice("B")
+}
+
+test "a survey needs two observations, wherever they are" {
+  expect refusal([], []) == "a survey needs at least two observations"
+  expect refusal(network(), [seen(each("A", "X"), 8h, 10)])
+    == "a survey needs at least two observations"
+}
+
+test "the first stretch that takes no time is named, once every reading is in the table" {
+  var observations = [
+    seen("A", 8h, 10),
+    seen("B", 9h, 60),
+    seen("X", 9h, 20),
+    seen("C", 9h, 5),
+    seen("Y", 9h, 20),
+    seen("A", 9h, 10),
+  ]
+  expect refusal(network(), observations)
+    == "the stretch from observation 2, at B, to observation 4, at C, takes no time, "
+      + "but has an observation between them"
+
+  observations[5].reading = 1000.5
+  expect reduce_survey(unit_meter(), network(), observations, 3) fails :outside_table(5, "A", _)
+}

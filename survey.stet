@@ -12,8 +12,13 @@ pub data SurveyObservation {
   correction: Correction = 0,
 }
 
-// There's an entry for each observation, in order, whose value is its gravity.
-pub data Survey { entries: List<Entry> }
+// It runs from one control visit to the next, which are given by their positions in the list of
+// observations, counted from 0. `misclosure` is the later one's rounded offset less the earlier's.
+pub data Stretch { from: Size, to: Size, misclosure: Milligals }
+
+// There's an entry for each observation, in order, whose value is its gravity. `misclosure` is the
+// last rounded offset less the first.
+pub data Survey { entries: List<Entry>, stretches: List<Stretch>, misclosure: Milligals }
 
 // An `index`, a `from` or a `to` is a position in the list of observations, counted from 0.
 pub type SurveyError =
@@ -68,6 +73,12 @@ pub fn reduce_survey(
   )
   Survey {
     entries: List.filled_by(values.size, at => entry_at(observations[at].station, values, at)),
+    stretches: List.filled_by(visits.size - 1, at => Stretch {
+      from: visits[at].index,
+      to: visits[at + 1].index,
+      misclosure: misclosure_between(visits[at], visits[at + 1], places),
+    }),
+    misclosure: misclosure_between(visits[0], visits[visits.size - 1], places),
   }
 }
 
@@ -141,14 +152,22 @@ fn gravity_at(
   // Its stretch is found by position, since several control visits may share its time.
   next = visits.partition_point(visit => visit.index < at)
   to = visits[next]
-  if to.index == at {
-    return Unrounded { whole: in_exact_units(to.gravity.units) }.round(places)
-  }
+  if to.index == at { return rounded(in_exact_units(to.gravity.units), places) }
 
   from = visits[next - 1]
   drift = Slope { rise: to.offset - from.offset, run: (to.time - from.time).micros() }
   elapsed = (observations[at].time - from.time).micros()
   drift.correct(corrected(calibration, observations[at]) - from.offset, elapsed, places)
+}
+
+// The offsets are rounded before they're subtracted. If each stretch's misclosure were rounded by
+// itself, they wouldn't add up to the survey's.
+fn misclosure_between(from: ControlVisit, to: ControlVisit, places: Places) -> Milligals {
+  change(rounded(from.offset, places), rounded(to.offset, places))
+}
+
+fn rounded(exact: SurveyValue, places: Places) -> StationValue {
+  Unrounded { whole: exact }.round(places)
 }
 
 fn corrected(calibration: Calibration, observation: SurveyObservation) -> SurveyValue {

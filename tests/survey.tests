@@ -30,6 +30,10 @@ fn seen(
 fn gravities(survey: Survey) -> List<Text> { survey.entries.map(entry => "{entry.value}") }
 fn differences(survey: Survey) -> List<Text> { survey.entries.map(entry => "{entry.difference}") }
 
+fn stretches(survey: Survey) -> List<Text> {
+  survey.stretches.map(stretch => "{stretch.from} to {stretch.to}: {stretch.misclosure}")
+}
+
 fn refusal(known: [KnownStation], observations: [SurveyObservation]) -> Text {
   _ = reduce_survey(unit_meter(), known, observations, 3) catch e { return "{e}" }
   "accepted"
@@ -54,9 +58,13 @@ test "a day with corrections and a midday visit to the base gives gravities" {
   expect survey.entries.map(entry => entry.station) == ["Base", "Ridge", "Base", "Quarry", "Base"]
   expect gravities(survey) == ["979812.345", "979935.644", "979812.345", "979772.701", "979812.345"]
   expect differences(survey) == ["0.000", "123.299", "-123.299", "-39.644", "39.644"]
+  expect stretches(survey) == ["0 to 2: 0.070", "2 to 4: -0.051"]
+  expect "{survey.misclosure}" == "0.019"
 
   afternoon = reduce_survey(calibration, known, observations[2..], 3)
   expect gravities(afternoon) == ["979812.345", "979772.701", "979812.345"]
+  expect stretches(afternoon) == ["0 to 2: -0.051"]
+  expect "{afternoon.misclosure}" == "-0.051"
 }
 
 test "a survey may end at another known station" {
@@ -64,6 +72,8 @@ test "a survey may end at another known station" {
   survey = reduce_survey(unit_meter(), network(), observations, 3)
   expect gravities(survey) == ["100.000", "119.967", "134.933", "150.000"]
   expect differences(survey) == ["0.000", "19.967", "14.966", "15.067"]
+  expect stretches(survey) == ["0 to 3: 0.100"]
+  expect "{survey.misclosure}" == "0.100"
   expect gravities(reduce_survey(unit_meter(), network(), observations, 18))[1]
     == "119.966666666666666667"
 }
@@ -78,6 +88,7 @@ test "a gravity is rounded once, half to even, after its correction" {
   ]
   survey = reduce_survey(unit_meter(), network(), observations, 3)
   expect gravities(survey) == ["100.000", "105.000", "105.002", "105.001", "100.000"]
+  expect "{survey.misclosure}" == "0.000"
 }
 
 test "a known gravity with more places is rounded, and so is each offset" {
@@ -85,6 +96,8 @@ test "a known gravity with more places is rounded, and so is each offset" {
   known = [KnownStation { name: "A", gravity: 100.0025 }]
   survey = reduce_survey(unit_meter(), known, observations, 3)
   expect gravities(survey) == ["100.002", "100.002", "100.002"]
+  expect stretches(survey) == ["0 to 1: 0.001", "1 to 2: 0.000"]
+  expect "{survey.misclosure}" == "0.001"
 }
 
 test "two control visits may share a time, unless an observation is between them" {
@@ -97,6 +110,8 @@ test "two control visits may share a time, unless an observation is between them
   ]
   survey = reduce_survey(unit_meter(), network(), observations, 3)
   expect gravities(survey) == ["100.000", "100.000", "109.996", "109.997", "100.000"]
+  expect stretches(survey) == ["0 to 1: 0.004", "1 to 4: 0.004"]
+  expect "{survey.misclosure}" == "0.008"
 
   observations.swap(1, 2)
   expect reduce_survey(unit_meter(), network(), observations, 3) fails :no_time_elapsed(
@@ -105,6 +120,21 @@ test "two control visits may share a time, unless an observation is between them
     2,
     "A",
   )
+}
+
+test "a jolt to the meter shows in the misclosure of its own stretch" {
+  observations = [seen("A", 8h, 10), seen("A", 9h, 10), seen("A", 10h, 10.3), seen("A", 11h, 10.3)]
+  expect stretches(reduce_survey(unit_meter(), network(), observations, 1))
+    == ["0 to 1: 0.0", "1 to 2: 0.3", "2 to 3: 0.0"]
+}
+
+test "a mistyped gravity shows in each stretch that joins its station to another" {
+  var known = network()
+  known[1].gravity = 105
+  observations = [seen("A", 8h, 10), seen("B", 9h, 60), seen("B", 10h, 60), seen("A", 11h, 10)]
+  survey = reduce_survey(unit_meter(), known, observations, 0)
+  expect stretches(survey) == ["0 to 1: 45", "1 to 2: 0", "2 to 3: -45"]
+  expect survey.misclosure.units == 0
 }
 
 test "the largest numbers are reduced exactly" {
@@ -124,6 +154,7 @@ test "the largest numbers are reduced exactly" {
     "-333333332666666666.000000000666666667",
     "-999999999.999999999000000000",
   ]
+  expect "{survey.misclosure}" == "1000000003999999997.999999996000000001"
 }
 
 test "a survey is refused for the first of its faults" {

@@ -4,7 +4,7 @@
 import decimal { Unbounded }
 import gravimeter {
   Base, BaseError, BoundaryMismatch, Counter, Interval, LoopError, Milligals, OutOfOrder,
-  OutsideTable, TableError,
+  OutsideTable, SurveyError, TableError,
 }
 
 const punctuation = ascii_set(",:")
@@ -53,4 +53,21 @@ test "a loop's error counts its observation from 1, and gives whole station name
   expect "{LoopError.outside_table(index, station, cause)}" == "{named}: {cause}"
   expect "{LoopError.not_closed(station, other)}"
     == "the loop starts at {station}, but ends at {other}"
+}
+
+test "a survey's error counts its observations from 1, and gives whole station names" (
+  index: Size,
+  station: Text,
+  later: Size,
+  other: Text,
+  cause: OutsideTable,
+) {
+  named = "observation {index + 1}, at {station}"
+  expect "{SurveyError.listed_twice(station)}" == "the known station {station} is listed twice"
+  expect "{SurveyError.end_not_known(index, station)}".starts_with("{named}, ")
+  expect "{SurveyError.time_runs_back(index, station)}".starts_with("{named}, ")
+  expect "{SurveyError.outside_table(index, station, cause)}" == "{named}: {cause}"
+  expect "{SurveyError.no_time_elapsed(index, station, later, other)}".starts_with(
+    "the stretch from {named}, to observation {later + 1}, at {other}, "
+  )
 }

@@ -1,0 +1,220 @@
+// Compares surveys, as a user sees them, with their rules worked out slowly in big integers.
+
+import arrays
+import big { Integer }
+import gravimeter {
+  Base, Calibration, Correction, Counter, Factor, Gravity, Interval, KnownStation, Milligals,
+  OutsideTable, Places, SurveyError, SurveyObservation,
+}
+
+const billion = 1_000_000_000
+
+// A survey's inputs. Its table has one row.
+data Season {
+  row: Interval,
+  end: Counter,
+  known: List<KnownStation>,
+  seen: List<SurveyObservation>,
+}
+
+fn Season.known_gravity(self, at: Size) -> Gravity? {
+  @known.first_where(station => station.name == @seen[at].station)?.gravity
+}
+
+fn Season.controls(self) -> List<Size> {
+  List.filled_by(@seen.size, at => Size(at)).filter(at => @known_gravity(at) is not none)
+}
+
+fn Season.fault(self) -> SurveyError? {
+  for at, station in @known {
+    if @known[..at].any(other => other.name == station.name) { return :listed_twice(station.name) }
+  }
+
+  if @seen.size < 2 { return :too_short }
+  for at in [0, @seen.size - 1] {
+    if @known_gravity(at) is none { return :end_not_known(at, @seen[at].station) }
+  }
+
+  for at, visit in @seen {
+    if @seen[..at].any(other => other.time > visit.time) {
+      return :time_runs_back(at, visit.station)
+    }
+  }
+
+  for at, visit in @seen {
+    cause = OutsideTable { reading: visit.reading, first: @row.start, last: @end }
+    if not (@row.start <= visit.reading <= @end) { return :outside_table(at, visit.station, cause) }
+  }
+
+  for at in 0..@seen.size {
+    (from, to) = @controls_around(at)
+    if from != to and @seen[from].time == @seen[to].time {
+      return :no_time_elapsed(from, @seen[from].station, to, @seen[to].station)
+    }
+  }
+
+  none
+}
+
+// For a control visit, both are that visit.
+fn Season.controls_around(self, at: Size) -> (Size, Size) {
+  from = @controls().filter(control => control <= at).max() else panic("the first is known")
+  to = @controls().filter(control => control >= at).min() else panic("the last is known")
+  (from, to)
+}
+
+// In units of 10^-18 mGal.
+fn Season.corrected(self, at: Size) -> Integer {
+  Integer.from_int(@seen[at].reading.units - @row.start.units)
+    .mul_int(@row.factor.units)
+    .add(Integer.from_int(@row.base.units + @seen[at].correction.units).mul_int(billion))
+}
+
+fn Season.offset(self, at: Size) -> Integer {
+  gravity = @known_gravity(at) else panic("only a control visit has an offset")
+  @corrected(at).sub(Integer.from_int(gravity.units).mul_int(billion))
+}
+
+// The offset is a mean of the two around it, each weighted by the time to the other.
+fn Season.gravity(self, at: Size, places: Places) -> Integer {
+  (from, to) = @controls_around(at)
+  if from == to { return rounded(@corrected(at).sub(@offset(at)), 1, places) }
+  since = (@seen[at].time - @seen[from].time).micros()
+  until = (@seen[to].time - @seen[at].time).micros()
+  weighted = @offset(from).mul_int(until).add(@offset(to).mul_int(since))
+  rounded(@corrected(at).mul_int(since + until).sub(weighted), since + until, places)
+}
+
+fn Season.misclosure(self, from: Size, to: Size, places: Places) -> Integer {
+  rounded(@offset(to), 1, places).sub(rounded(@offset(from), 1, places))
+}
+
+fn rounded(numerator: Integer, denominator: Int, places: Places) -> Integer {
+  step = Integer.from_int(10).pow(18 - places).mul_int(denominator)
+  numerator.div_rounded(step, :half_even) else panic("a stretch with a station in it takes time")
+}
+
+fn is_exactly(value: Milligals, units: Integer, places: Places) -> Bool {
+  Integer.from_i128(value.units) == units and value.places == places
+}
+
+fn matches_model(season: Season, places: Places) -> Bool {
+  calibration = Calibration.new([season.row], season.end) catch _ { panic("the table is sound") }
+  survey = gravimeter.reduce_survey(calibration, season.known, season.seen, places) catch e {
+    return season.fault() == e
+  }
+
+  if season.fault() is not none { return false }
+  for at, entry in survey.entries {
+    gravity = season.gravity(at, places)
+    difference = gravity.sub(season.gravity(max(at - 1, 0), places))
+    if not is_exactly(entry.value, gravity, places) { return false }
+    if not is_exactly(entry.difference, difference, places) { return false }
+  }
+
+  controls = season.controls()
+  survey.entries.map(entry => entry.station) == season.seen.map(visit => visit.station)
+    and survey.stretches.map(stretch => stretch.from) == controls[..controls.size - 1]
+    and survey.stretches.map(stretch => stretch.to) == controls[1..]
+    and survey.stretches.all(
+      stretch => is_exactly(
+        stretch.misclosure,
+        season.misclosure(stretch.from, stretch.to, places),
+        places,
+      )
+    )
+    and is_exactly(survey.misclosure, season.misclosure(0, season.seen.size - 1, places), places)
+}
+
+type Place = base | pier | ridge | quarry
+type Few = Int where 0 <= it <= 5
+type AnyFactor = Factor where it > 0
+
+data Stop { place: Place, time: Moment, reading: Counter, correction: Correction }
+
+// Puts the stops in order of time, and moves the first and the last to known stations.
+fn tied_season(base: Base, factor: AnyFactor, gravities: [Gravity; 2], stops: [Stop]) -> Season {
+  var seen = stops.sorted_by(stop => stop.time).map(stop => SurveyObservation {
+    station: stop.place.name,
+    time: stop.time,
+    reading: stop.reading,
+    correction: stop.correction,
+  })
+
+  for at in [0, seen.size - 1] {
+    if seen[at].station != "pier" { seen[at].station = "base" }
+  }
+
+  known = [
+    KnownStation { name: "base", gravity: gravities[0] },
+    KnownStation { name: "pier", gravity: gravities[1] },
+  ]
+  Season { row: Interval { start: 0, base, factor }, end: 999_999_999.999999999, known, seen }
+}
+
+test "surveys with numbers and times of any size match the model" (
+  base: Base,
+  factor: AnyFactor,
+  gravities: [Gravity; 2],
+  stops: [Stop; 6],
+  places: Places,
+) {
+  expect matches_model(tied_season(base, factor, gravities, stops), places)
+}
+
+fn quarters(count: Few) -> Int { count * billion / 4 }
+
+// Values are in quarters and times in whole hours, so ties and shared times come up often.
+test "surveys with ties and shared times match the model" (
+  gravities: [Few; 2],
+  drawn: [(Place, Few, Few, Few); 7],
+) {
+  stops = drawn.map(((place, hours, reading, correction)) => Stop {
+    place,
+    time: Moment.epoch() + 1h * hours,
+    reading: Counter.units(quarters(reading)),
+    correction: Correction.units(-quarters(correction)),
+  })
+
+  known = arrays.map(gravities, gravity => Gravity.units(quarters(gravity)))
+  expect matches_model(tied_season(0, 1, known, stops), each(0, 1))
+}
+
+// Most stations are known and times mostly rise, so that the later checks are reached too.
+test "surveys with any faults get the model's error" (extra: Place, drawn: [(Place, Few, Few); 4]) {
+  listed: List<Place> = [:base, :pier, extra]
+  known = listed.map(place => KnownStation { name: place.name, gravity: 100 })
+  seen = List.filled_by(each(0..=4), at => {
+    (place, delay, reading) = drawn[at]
+    time = Moment.epoch() + 1h * (3 * at + delay)
+    SurveyObservation { station: place.name, time, reading: Counter(reading) }
+  })
+
+  row = Interval { start: 1, base: 0, factor: 1 }
+  expect matches_model(Season { row, end: 4, known, seen }, 3)
+}
+
+test "the largest numbers over the longest time match the model" {
+  top: Counter = 999_999_999.999999999
+  most = 999_999_999_999_999_999 * each(-1, 1)
+  earliest = Moment.checked_from_micros(-(1 << 59)) else panic("that's in range")
+  latest = Moment.checked_from_micros(1 << 59) else panic("that's in range")
+  stops = [
+    Stop {
+      place: :base,
+      time: earliest,
+      reading: each(0, top),
+      correction: Correction.units(most),
+    },
+    Stop {
+      place: :ridge,
+      time: each(earliest + 1us, latest - 1us),
+      reading: each(0, top),
+      correction: Correction.units(-most),
+    },
+    Stop { place: :pier, time: latest, reading: each(0, top), correction: Correction.units(-most) },
+  ]
+  gravities = [Gravity.units(-most), Gravity.units(most)]
+  season = tied_season(Base.units(most), 999_999_999.999999999, gravities, stops)
+  expect season.fault() is none and matches_model(season, each(0, 3, 18))
+}

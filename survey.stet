@@ -62,14 +62,22 @@ pub fn reduce_survey(
   observations: [SurveyObservation],
   places: Places,
 ) -> Survey fails SurveyError {
-  gravities = gravities_by_name(known)
-  check_survey(calibration, gravities, observations)
-  visits = control_visits(calibration, gravities, observations)
-  check_stretches(observations, visits)
+  claim succeeds == can_reduce_survey(calibration, known, observations)
+  claim if fails SurveyError(error) { error.is_first_fault(calibration, known, observations) }
+  claim if succeeds {
+    result.has_gravities(calibration, known, observations, places)
+  }
 
+  claim if succeeds { result.has_differences(places) }
+  claim if succeeds { result.has_stretches(known, observations) }
+  claim if succeeds {
+    result.has_misclosures(calibration, known, observations, places)
+  }
+
+  visits = control_visits(calibration, known, observations)
   values = List.filled_by(
     observations.size,
-    at => gravity_at(calibration, observations, visits, at, places),
+    at => gravity_at(calibration, known, observations, visits, at, places),
   )
   Survey {
     entries: List.filled_by(values.size, at => entry_at(observations[at].station, values, at)),
@@ -82,9 +90,74 @@ pub fn reduce_survey(
   }
 }
 
+// Checks a survey, and finds its control visits.
+fn control_visits(
+  calibration: Calibration,
+  known: [KnownStation],
+  observations: [SurveyObservation],
+) -> List<ControlVisit> fails SurveyError {
+  claim succeeds == can_reduce_survey(calibration, known, observations)
+  claim if fails SurveyError(error) { error.is_first_fault(calibration, known, observations) }
+  claim if succeeds {
+    result.size >= 2
+      and result[0].index == 0
+      and result[result.size - 1].index == observations.size - 1
+      and are_in_turn(result, calibration, known, observations)
+  }
+
+  gravities = gravities_by_name(known)
+  check_survey(calibration, gravities, observations)
+  prove every observation in observations {
+    gravities.has(observation.station) == is_control(known, observation)
+  }
+
+  var visits = List<ControlVisit>()
+  for index, observation in observations {
+    invariant (visits.size == 0) == (index == 0)
+    invariant are_in_turn(visits, calibration, known, observations)
+    invariant stretches_take_time(known, observations, index)
+    invariant if index > 0 {
+      visits[0].index == 0
+        and visits[visits.size - 1].index < index
+        and every i in visits[visits.size - 1].index + 1..index {
+          not is_control(known, observations[i])
+        }
+    }
+
+    gravity = gravities.get(observation.station) else continue
+
+    // Between two control visits at the same time, nothing says which offset an observation has.
+    if visits.last() is some(from) and from.time == observation.time and from.index + 1 < index {
+      fail :no_time_elapsed(
+        from.index,
+        observations[from.index].station,
+        index,
+        observation.station,
+      )
+    }
+
+    offset = corrected(calibration, observation) - in_exact_units(gravity.units)
+    visits.push(ControlVisit { index, time: observation.time, gravity, offset })
+  }
+
+  visits
+}
+
 fn gravities_by_name(known: [KnownStation]) -> Map<Text, Gravity> fails SurveyError {
+  claim succeeds == names_differ(known, known.size)
+  claim if succeeds {
+    every name: Text { result.get(name) == known_gravity(known, name) }
+  }
+
+  claim if fails SurveyError(error) {
+    error is :listed_twice(station) and is_first_repeat(known, station)
+  }
+
   var gravities = Map<Text, Gravity>()
-  for station in known {
+  for at, station in known {
+    invariant names_differ(known, at)
+    invariant every name: Text { gravities.get(name) == known_gravity(known[..at], name) }
+
     if gravities.has(station.name) { fail :listed_twice(station.name) }
     gravities[station.name] = station.gravity
   }
@@ -116,62 +189,366 @@ fn check_survey(
   }
 }
 
-fn control_visits(
-  calibration: Calibration,
-  gravities: Map<Text, Gravity>,
-  observations: [SurveyObservation],
-) -> List<ControlVisit> {
-  var visits = List<ControlVisit>()
-  for index, observation in observations {
-    gravity = gravities.get(observation.station) else continue
-    offset = corrected(calibration, observation) - in_exact_units(gravity.units)
-    visits.push(ControlVisit { index, time: observation.time, gravity, offset })
-  }
-
-  visits
-}
-
-// Between two control visits at the same time, nothing says which offset an observation has.
-fn check_stretches(observations: [SurveyObservation], visits: [ControlVisit]) fails SurveyError {
-  for at in 1..visits.size {
-    from = visits[at - 1].index
-    to = visits[at].index
-    if visits[at - 1].time == visits[at].time and to > from + 1 {
-      fail :no_time_elapsed(from, observations[from].station, to, observations[to].station)
-    }
-  }
-}
-
 fn gravity_at(
   calibration: Calibration,
+  known: [KnownStation],
   observations: [SurveyObservation],
   visits: [ControlVisit],
   at: Size,
   places: Places,
 ) -> StationValue {
+  proved require at < observations.size, can_reduce_survey(calibration, known, observations)
+  proved require visits.size >= 2, visits[0].index == 0
+  proved require visits[visits.size - 1].index == observations.size - 1
+  proved require are_in_turn(visits, calibration, known, observations)
+  claim result.places == places and is_gravity(result, calibration, known, observations, at)
+
   // Its stretch is found by position, since several control visits may share its time.
   next = visits.partition_point(visit => visit.index < at)
   to = visits[next]
   if to.index == at { return rounded(in_exact_units(to.gravity.units), places) }
 
   from = visits[next - 1]
+  prove every start in 0..at {
+    every end in at + 1..observations.size {
+      if is_stretch(known, observations, start, end) { start == from.index and end == to.index }
+    }
+  }
+
+  observation = observations[at]
+  gravity_between(from, to, corrected(calibration, observation), observation.time, places)
+}
+
+fn gravity_between(
+  from: ControlVisit,
+  to: ControlVisit,
+  value: SurveyValue,
+  time: Moment,
+  places: Places,
+) -> StationValue {
+  proved require from.time <= time <= to.time, from.time < to.time
+  claim result.places == places
+  claim is_less_offset(result, value, time, from.offset, from.time, to.offset, to.time)
+
   drift = Slope { rise: to.offset - from.offset, run: (to.time - from.time).micros() }
-  elapsed = (observations[at].time - from.time).micros()
-  drift.correct(corrected(calibration, observations[at]) - from.offset, elapsed, places)
+  drift.correct(value - from.offset, (time - from.time).micros(), places)
 }
 
 // The offsets are rounded before they're subtracted. If each stretch's misclosure were rounded by
 // itself, they wouldn't add up to the survey's.
 fn misclosure_between(from: ControlVisit, to: ControlVisit, places: Places) -> Milligals {
+  claim result.places == places
+  claim result.units == rounded_units(to.offset, places) - rounded_units(from.offset, places)
+
   change(rounded(from.offset, places), rounded(to.offset, places))
 }
 
 fn rounded(exact: SurveyValue, places: Places) -> StationValue {
+  claim result.places == places and is_rounded(result, exact, 1)
+  claim result.units == rounded_units(exact, places)
+
   Unrounded { whole: exact }.round(places)
 }
 
 fn corrected(calibration: Calibration, observation: SurveyObservation) -> SurveyValue {
+  proved require calibration.covers(observation.reading)
+
   calibration.exact_at(observation.reading) + in_exact_units(observation.correction.units)
 }
 
 fn in_exact_units(billionths: Int) -> i128 { i128(billionths) * 1_000_000_000 }
+
+pub spec fn can_reduce_survey(
+  calibration: Calibration,
+  known: [KnownStation],
+  observations: [SurveyObservation],
+) -> Bool {
+  names_differ(known, known.size)
+    and has_known_ends(known, observations)
+    and times_rise(observations, observations.size)
+    and readings_are_covered(calibration, observations, observations.size)
+    and stretches_take_time(known, observations, observations.size)
+}
+
+// Whether no name is listed twice among the first `count` known stations.
+spec fn names_differ(known: [KnownStation], count: Int) -> Bool {
+  every j in 0..count {
+    every i in 0..j { known[i].name != known[j].name }
+  }
+}
+
+spec fn has_known_ends(known: [KnownStation], observations: [SurveyObservation]) -> Bool {
+  observations.size >= 2
+    and is_control(known, observations[0])
+    and is_control(known, observations[observations.size - 1])
+}
+
+// Whether the first `count` observations are in order of time.
+spec fn times_rise(observations: [SurveyObservation], count: Int) -> Bool {
+  every j in 0..count {
+    every i in 0..j { observations[i].time <= observations[j].time }
+  }
+}
+
+spec fn readings_are_covered(
+  calibration: Calibration,
+  observations: [SurveyObservation],
+  count: Int,
+) -> Bool {
+  every i in 0..count { calibration.covers(observations[i].reading) }
+}
+
+// Whether each stretch among the first `count` observations takes time, if it has an observation
+// between its control visits.
+spec fn stretches_take_time(
+  known: [KnownStation],
+  observations: [SurveyObservation],
+  count: Int,
+) -> Bool {
+  every to in 0..count {
+    every from in 0..to - 1 {
+      if is_stretch(known, observations, from, to) {
+        observations[from].time != observations[to].time
+      }
+    }
+  }
+}
+
+// Whether this is the first thing that's wrong with a survey, in the order of the cases, and names
+// the first station, observation or stretch that has that fault.
+pub spec fn SurveyError.is_first_fault(
+  self,
+  calibration: Calibration,
+  known: [KnownStation],
+  observations: [SurveyObservation],
+) -> Bool {
+  size = observations.size
+  if not names_differ(known, known.size) {
+    return self is :listed_twice(station) and is_first_repeat(known, station)
+  }
+
+  if size < 2 { return self is :too_short }
+  if not has_known_ends(known, observations) {
+    end = if is_control(known, observations[0]) { size - 1 } else { 0 }
+    return self is :end_not_known(index, station)
+      and index == end
+      and station == observations[end].station
+  }
+
+  if not times_rise(observations, size) {
+    return self is :time_runs_back(index, station)
+      and 0 < index < size
+      and station == observations[index].station
+      and observations[index].time < observations[index - 1].time
+      and times_rise(observations, index)
+  }
+
+  if not readings_are_covered(calibration, observations, size) {
+    return self is :outside_table(index, station, cause)
+      and index < size
+      and station == observations[index].station
+      and cause.describes(calibration, observations[index].reading)
+      and readings_are_covered(calibration, observations, index)
+  }
+
+  self is :no_time_elapsed(from, from_station, to, to_station)
+    and is_stretch(known, observations, from, to)
+    and from + 1 < to
+    and observations[from].time == observations[to].time
+    and from_station == observations[from].station
+    and to_station == observations[to].station
+    and stretches_take_time(known, observations, to)
+}
+
+// Whether this is the name of the first entry that repeats an earlier one's.
+spec fn is_first_repeat(known: [KnownStation], name: Str) -> Bool {
+  any at in 0..known.size {
+    known[at].name == name and names_differ(known, at) and not names_differ(known, at + 1)
+  }
+}
+
+pub spec fn known_gravity(known: [KnownStation], name: Str) -> Gravity? {
+  at = try known.find_where(station => station.name == name)
+  known[at].gravity
+}
+
+pub spec fn is_control(known: [KnownStation], observation: SurveyObservation) -> Bool {
+  known_gravity(known, observation.station) is not none
+}
+
+// Whether `from` is a control visit, and `to` is the next one.
+pub spec fn is_stretch(
+  known: [KnownStation],
+  observations: [SurveyObservation],
+  from: Int,
+  to: Int,
+) -> Bool {
+  0 <= from < to < observations.size
+    and is_control(known, observations[from])
+    and is_control(known, observations[to])
+    and every i in from + 1..to { not is_control(known, observations[i]) }
+}
+
+// In exact units.
+pub spec fn exact_corrected(calibration: Calibration, observation: SurveyObservation) -> Int {
+  calibration.value_at(observation.reading) + observation.correction.units * 1_000_000_000
+}
+
+// A control visit's offset, in exact units.
+pub spec fn exact_offset(
+  calibration: Calibration,
+  known: [KnownStation],
+  visit: SurveyObservation,
+) -> Int {
+  gravity = known_gravity(known, visit.station) else return 0
+  exact_corrected(calibration, visit) - gravity.units * 1_000_000_000
+}
+
+// Whether `value` is the exact corrected value of observation `at`, less its exact offset, rounded
+// once.
+pub spec fn is_gravity(
+  value: Milligals,
+  calibration: Calibration,
+  known: [KnownStation],
+  observations: [SurveyObservation],
+  at: Int,
+) -> Bool {
+  observation = observations[at]
+  if is_control(known, observation) {
+    offset = exact_offset(calibration, known, observation)
+    return is_rounded(value, exact_corrected(calibration, observation) - offset, 1)
+  }
+
+  every from in 0..at {
+    every to in at + 1..observations.size {
+      if is_stretch(known, observations, from, to) {
+        is_less_offset(
+          value,
+          exact_corrected(calibration, observation),
+          observation.time,
+          exact_offset(calibration, known, observations[from]),
+          observations[from].time,
+          exact_offset(calibration, known, observations[to]),
+          observations[to].time,
+        )
+      }
+    }
+  }
+}
+
+// Whether `value` is `exact` less the offset at `time`, rounded once, where the offset changes
+// steadily from the first to the last.
+pub spec fn is_less_offset(
+  value: Milligals,
+  exact: Int,
+  time: Moment,
+  first_offset: Int,
+  first_time: Moment,
+  last_offset: Int,
+  last_time: Moment,
+) -> Bool {
+  opaque
+
+  period = last_time.micros() - first_time.micros()
+  since = time.micros() - first_time.micros()
+  is_rounded(value, (exact - first_offset) * period - (last_offset - first_offset) * since, period)
+}
+
+pub spec fn Survey.has_gravities(
+  self,
+  calibration: Calibration,
+  known: [KnownStation],
+  observations: [SurveyObservation],
+  places: Places,
+) -> Bool {
+  @entries.size == observations.size and every i, entry in @entries {
+    entry.station == observations[i].station
+      and entry.value.places == places
+      and is_gravity(entry.value, calibration, known, observations, i)
+  }
+}
+
+pub spec fn Survey.has_differences(self, places: Places) -> Bool {
+  @entries.size > 0
+    and (every entry in @entries { entry.difference.places == places })
+    and @entries[0].difference.units == 0
+    and every i in 1..@entries.size {
+      @entries[i].difference.units == @entries[i].value.units - @entries[i - 1].value.units
+    }
+}
+
+// Whether the stretches run end to end, from the first observation to the last.
+pub spec fn Survey.has_stretches(
+  self,
+  known: [KnownStation],
+  observations: [SurveyObservation],
+) -> Bool {
+  @stretches.size > 0
+    and @stretches[0].from == 0
+    and @stretches[@stretches.size - 1].to == observations.size - 1
+    and (every i in 1..@stretches.size { @stretches[i].from == @stretches[i - 1].to })
+    and every stretch in @stretches { is_stretch(known, observations, stretch.from, stretch.to) }
+}
+
+pub spec fn Survey.has_misclosures(
+  self,
+  calibration: Calibration,
+  known: [KnownStation],
+  observations: [SurveyObservation],
+  places: Places,
+) -> Bool {
+  last = observations.size - 1
+  @misclosure.places == places
+    and is_misclosure(@misclosure, calibration, known, observations[0], observations[last])
+    and every stretch in @stretches {
+      stretch.misclosure.places == places
+        and is_misclosure(
+          stretch.misclosure,
+          calibration,
+          known,
+          observations[stretch.from],
+          observations[stretch.to],
+        )
+    }
+}
+
+// Whether `value` is the offset at `to`, rounded once, less the one at `from`, rounded once.
+pub spec fn is_misclosure(
+  value: Milligals,
+  calibration: Calibration,
+  known: [KnownStation],
+  from: SurveyObservation,
+  to: SurveyObservation,
+) -> Bool {
+  value.units
+    == rounded_units(exact_offset(calibration, known, to), value.places)
+      - rounded_units(exact_offset(calibration, known, from), value.places)
+}
+
+// This many exact units, rounded half to even, in units of the last place.
+pub spec fn rounded_units(exact: Int, places: Places) -> Int {
+  opaque
+
+  step = Int(10).power(18 - places)
+  below = exact.floor_div(step)
+  twice_over = 2 * (exact - below * step)
+  if twice_over > step or (twice_over == step and below % 2 != 0) { below + 1 } else { below }
+}
+
+// Whether each of these is a control visit of the survey, and is the next after the one before it.
+spec fn are_in_turn(
+  visits: [ControlVisit],
+  calibration: Calibration,
+  known: [KnownStation],
+  observations: [SurveyObservation],
+) -> Bool {
+  (every visit in visits {
+    visit.index < observations.size
+      and visit.time == observations[visit.index].time
+      and known_gravity(known, observations[visit.index].station) == visit.gravity
+      and visit.offset == exact_offset(calibration, known, observations[visit.index])
+  })
+    and every i in 1..visits.size {
+      is_stretch(known, observations, visits[i - 1].index, visits[i].index)
+    }
+}

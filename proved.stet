@@ -7,7 +7,11 @@ import ./calibration {
   Allowance, Calibration, Counter, Interval, end_of, is_acceptable, is_sound, starts_rise,
   worked_out_base,
 }
-import ./gravimeter { Drift, Ledger, Observation, can_reduce, reduce_loop }
+import ./gravimeter {
+  Drift, KnownStation, Ledger, Observation, Survey, SurveyObservation, is_gravity, is_less_offset,
+  can_reduce, can_reduce_survey, exact_corrected, exact_offset, is_control, is_stretch, reduce_loop,
+  reduce_survey,
+}
 import ./milligals { Milligals, Places, is_rounded }
 
 // Every interval that holds a reading gives the value that `convert` reports. A reading on a
@@ -176,6 +180,70 @@ pub proof fn rounding_never_builds_up(
   two_roundings_lose_one_unit(entries[from].value, exact_from, entries[to].value, exact_to, period)
 }
 
+pub proof fn control_visit_has_its_known_gravity(
+  calibration: Calibration,
+  known: [KnownStation],
+  observations: [SurveyObservation],
+  places: Places,
+  at: Size,
+  listed: Size,
+) {
+  require can_reduce_survey(calibration, known, observations)
+  require at < observations.size, listed < known.size
+  require observations[at].station == known[listed].name
+
+  spec gravity = reduce_survey(calibration, known, observations, places).entries[at].value
+  claim gravity.places == places
+  claim is_rounded(gravity, known[listed].gravity.units * 1_000_000_000, 1)
+}
+
+pub proof fn stretch_stands_alone(
+  calibration: Calibration,
+  known: [KnownStation],
+  observations: [SurveyObservation],
+  places: Places,
+  number: Size,
+  at: Size,
+) {
+  require can_reduce_survey(calibration, known, observations)
+
+  spec whole = reduce_survey(calibration, known, observations, places)
+
+  require number < whole.stretches.size
+
+  spec stretch = whole.stretches[number]
+
+  require stretch.from <= at <= stretch.to
+
+  spec own = observations[stretch.from..stretch.to + 1]
+  claim can_reduce_survey(calibration, known, own)
+
+  spec alone = reduce_survey(calibration, known, own, places)
+  claim alone.entries[at - stretch.from].value == whole.entries[at].value
+  claim alone.misclosure == stretch.misclosure
+  claim alone.stretches.size == 1 and alone.stretches[0].misclosure == stretch.misclosure
+
+  stretch_can_be_reduced(calibration, known, observations, stretch.from, stretch.to)
+  stretch_gets_the_same_answers(calibration, known, observations, places, whole, number, at, own)
+}
+
+pub proof fn survey_adds_up(
+  calibration: Calibration,
+  known: [KnownStation],
+  observations: [SurveyObservation],
+  places: Places,
+) {
+  require can_reduce_survey(calibration, known, observations)
+
+  spec survey = reduce_survey(calibration, known, observations, places)
+  claim survey.entries.sum(entry => entry.difference.units)
+    == survey.entries[observations.size - 1].value.units - survey.entries[0].value.units
+  claim survey.stretches.sum(stretch => stretch.misclosure.units) == survey.misclosure.units
+
+  first_differences_add_up(survey, places, observations.size)
+  first_misclosures_add_up(calibration, known, observations, places, survey, survey.stretches.size)
+}
+
 // An observation's exact value less its exact drift, multiplied by the drift's period.
 spec fn corrected_value(
   calibration: Calibration,
@@ -213,6 +281,169 @@ proof fn ends_are_equal(
       and (drift == :uncorrected or drift == :per_hour(0)))
 
   claim ledger.entries[0].value == ledger.entries[last].value
+}
+
+proof fn stretch_can_be_reduced(
+  calibration: Calibration,
+  known: [KnownStation],
+  observations: [SurveyObservation],
+  from: Size,
+  to: Size,
+) {
+  require can_reduce_survey(calibration, known, observations)
+  require is_stretch(known, observations, from, to)
+
+  claim can_reduce_survey(calibration, known, observations[from..to + 1])
+  claim is_stretch(known, observations[from..to + 1], 0, to - from)
+}
+
+proof fn stretch_gets_the_same_answers(
+  calibration: Calibration,
+  known: [KnownStation],
+  observations: [SurveyObservation],
+  places: Places,
+  whole: Survey,
+  number: Size,
+  at: Size,
+  own: [SurveyObservation],
+) {
+  require can_reduce_survey(calibration, known, observations)
+  require whole.has_gravities(calibration, known, observations, places)
+  require whole.has_stretches(known, observations), number < whole.stretches.size
+  require whole.has_misclosures(calibration, known, observations, places)
+
+  spec stretch = whole.stretches[number]
+
+  require stretch.from <= at <= stretch.to, own == observations[stretch.from..stretch.to + 1]
+  require can_reduce_survey(calibration, known, own), is_stretch(known, own, 0, own.size - 1)
+
+  spec alone = reduce_survey(calibration, known, own, places)
+  claim alone.entries[at - stretch.from].value == whole.entries[at].value
+  claim alone.misclosure == stretch.misclosure
+  claim alone.stretches.size == 1 and alone.stretches[0].misclosure == stretch.misclosure
+
+  one_stretch_is_the_survey(calibration, known, own, places, alone)
+  stretch_decides_gravity(
+    calibration,
+    known,
+    observations,
+    stretch.from,
+    stretch.to,
+    at,
+    whole.entries[at].value,
+    alone.entries[at - stretch.from].value,
+  )
+}
+
+proof fn one_stretch_is_the_survey(
+  calibration: Calibration,
+  known: [KnownStation],
+  observations: [SurveyObservation],
+  places: Places,
+  survey: Survey,
+) {
+  require is_stretch(known, observations, 0, observations.size - 1)
+  require survey.has_stretches(known, observations)
+  require survey.has_misclosures(calibration, known, observations, places)
+
+  claim survey.stretches.size == 1 and survey.stretches[0].misclosure == survey.misclosure
+}
+
+proof fn stretch_decides_gravity(
+  calibration: Calibration,
+  known: [KnownStation],
+  observations: [SurveyObservation],
+  from: Size,
+  to: Size,
+  at: Size,
+  in_whole: Milligals,
+  alone: Milligals,
+) {
+  require can_reduce_survey(calibration, known, observations)
+  require is_stretch(known, observations, from, to), from <= at <= to
+  require is_gravity(in_whole, calibration, known, observations, at)
+  require is_gravity(alone, calibration, known, observations[from..to + 1], at - from)
+  require in_whole.places == alone.places
+
+  claim in_whole == alone
+
+  stretch_can_be_reduced(calibration, known, observations, from, to)
+  if from < at < to {
+    offset_gives_one_answer(
+      in_whole,
+      alone,
+      exact_corrected(calibration, observations[at]),
+      observations[at].time,
+      exact_offset(calibration, known, observations[from]),
+      observations[from].time,
+      exact_offset(calibration, known, observations[to]),
+      observations[to].time,
+    )
+  }
+}
+
+proof fn offset_gives_one_answer(
+  one: Milligals,
+  other: Milligals,
+  exact: Int,
+  time: Moment,
+  first_offset: Int,
+  first_time: Moment,
+  last_offset: Int,
+  last_time: Moment,
+) {
+  require is_less_offset(one, exact, time, first_offset, first_time, last_offset, last_time)
+  require is_less_offset(other, exact, time, first_offset, first_time, last_offset, last_time)
+  require one.places == other.places, first_time < last_time
+
+  claim one == other
+
+  period = last_time.micros() - first_time.micros()
+  since = time.micros() - first_time.micros()
+  numerator = (exact - first_offset) * period - (last_offset - first_offset) * since
+  fraction_rounds_one_way(one, other, numerator, period)
+}
+
+proof fn fraction_rounds_one_way(
+  one: Milligals,
+  other: Milligals,
+  numerator: Int,
+  denominator: Int,
+) {
+  require is_rounded(one, numerator, denominator), is_rounded(other, numerator, denominator)
+  require one.places == other.places, denominator > 0
+
+  claim one == other
+}
+
+proof fn first_differences_add_up(survey: Survey, places: Places, count: Size) {
+  require survey.has_differences(places), 1 <= count <= survey.entries.size
+
+  claim survey.entries[..count].sum(entry => entry.difference.units)
+    == survey.entries[count - 1].value.units - survey.entries[0].value.units
+
+  if count > 1 { first_differences_add_up(survey, places, count - 1) }
+}
+
+proof fn first_misclosures_add_up(
+  calibration: Calibration,
+  known: [KnownStation],
+  observations: [SurveyObservation],
+  places: Places,
+  survey: Survey,
+  count: Size,
+) {
+  require survey.has_stretches(known, observations), 1 <= count <= survey.stretches.size
+  require survey.has_misclosures(calibration, known, observations, places)
+
+  spec last = observations[survey.stretches[count - 1].to]
+  claim survey.stretches[..count].sum(stretch => stretch.misclosure.units)
+    == gravimeter.rounded_units(exact_offset(calibration, known, last), places)
+      - gravimeter.rounded_units(exact_offset(calibration, known, observations[0]), places)
+
+  if count > 1 {
+    first_misclosures_add_up(calibration, known, observations, places, survey, count - 1)
+  }
 }
 
 proof fn value_is_on_line(calibration: Calibration, at: Size, reading: Counter) {

@@ -244,6 +244,69 @@ pub proof fn survey_adds_up(
   first_misclosures_add_up(calibration, known, observations, places, survey, survey.stretches.size)
 }
 
+// However its times fall, an observation's gravity is between the two that it would get from each
+// of its control visits alone, give or take the half unit that rounding moves it.
+pub proof fn drift_never_overshoots(
+  calibration: Calibration,
+  known: [KnownStation],
+  observations: [SurveyObservation],
+  places: Places,
+  from: Size,
+  at: Size,
+  to: Size,
+) {
+  require can_reduce_survey(calibration, known, observations)
+  require is_stretch(known, observations, from, to), from < at < to
+
+  spec gravity = reduce_survey(calibration, known, observations, places).entries[at].value
+  spec exact = exact_corrected(calibration, observations[at])
+  spec first = exact_offset(calibration, known, observations[from])
+  spec last = exact_offset(calibration, known, observations[to])
+  claim gravity.places == places
+    and is_in_range(gravity, exact - max(first, last), exact - min(first, last))
+
+  offset_stays_in_range(
+    gravity,
+    exact,
+    observations[at].time,
+    first,
+    observations[from].time,
+    last,
+    observations[to].time,
+  )
+}
+
+// Rounding can't hide a jolt, or make one up. A stretch's misclosure is within one unit of the last
+// place of the exact change in its offset.
+pub proof fn misclosure_is_near_the_exact_one(
+  calibration: Calibration,
+  known: [KnownStation],
+  observations: [SurveyObservation],
+  places: Places,
+  number: Size,
+) {
+  require can_reduce_survey(calibration, known, observations)
+
+  spec stretches = reduce_survey(calibration, known, observations, places).stretches
+
+  require number < stretches.size
+
+  spec first = exact_offset(calibration, known, observations[stretches[number].from])
+  spec last = exact_offset(calibration, known, observations[stretches[number].to])
+  spec unit = Int(10).power(18 - places)
+  claim -unit <= stretches[number].misclosure.units * unit - (last - first) <= unit
+
+  rounding_moves_half_a_unit(first, places)
+  rounding_moves_half_a_unit(last, places)
+}
+
+// Whether `value` is within half a unit of its last place of the range from `low` to `high`, which
+// are in exact units.
+spec fn is_in_range(value: Milligals, low: Int, high: Int) -> Bool {
+  unit = Int(10).power(18 - value.places)
+  2 * low - unit <= 2 * value.units * unit <= 2 * high + unit
+}
+
 // An observation's exact value less its exact drift, multiplied by the drift's period.
 spec fn corrected_value(
   calibration: Calibration,
@@ -414,6 +477,46 @@ proof fn fraction_rounds_one_way(
   require one.places == other.places, denominator > 0
 
   claim one == other
+}
+
+proof fn offset_stays_in_range(
+  value: Milligals,
+  exact: Int,
+  time: Moment,
+  first_offset: Int,
+  first_time: Moment,
+  last_offset: Int,
+  last_time: Moment,
+) {
+  require is_less_offset(value, exact, time, first_offset, first_time, last_offset, last_time)
+  require first_time <= time <= last_time, first_time < last_time
+
+  spec low = exact - max(first_offset, last_offset)
+  spec high = exact - min(first_offset, last_offset)
+  claim is_in_range(value, low, high)
+
+  period = last_time.micros() - first_time.micros()
+  since = time.micros() - first_time.micros()
+  numerator = (exact - first_offset) * period - (last_offset - first_offset) * since
+  rounding_stays_in_range(value, numerator, period, low, high)
+}
+
+proof fn rounding_stays_in_range(
+  value: Milligals,
+  numerator: Int,
+  denominator: Int,
+  low: Int,
+  high: Int,
+) {
+  require is_rounded(value, numerator, denominator), denominator > 0
+  require low * denominator <= numerator <= high * denominator
+
+  claim is_in_range(value, low, high)
+}
+
+proof fn rounding_moves_half_a_unit(exact: Int, places: Places) {
+  spec unit = Int(10).power(18 - places)
+  claim -unit <= 2 * (gravimeter.rounded_units(exact, places) * unit - exact) <= unit
 }
 
 proof fn first_differences_add_up(survey: Survey, places: Places, count: Size) {

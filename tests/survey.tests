@@ -1,7 +1,7 @@
 // Surveys that are tied to known stations.
 
 import gravimeter {
-  Calibration, Correction, Counter, Interval, KnownStation, Survey, SurveyObservation,
+  Calibration, Correction, Counter, Gravity, Interval, KnownStation, Survey, SurveyObservation,
   reduce_survey,
 }
 
@@ -120,6 +120,14 @@ test "two control visits may share a time, unless an observation is between them
     2,
     "A",
   )
+}
+
+test "a known station that's never visited changes nothing" (gravity: Gravity) {
+  observations = [seen("A", 8h, 10), seen("X", 9h, 30), seen("B", 11h, 60.1)]
+  var known = network()
+  known.insert(each(0..=3), KnownStation { name: "x", gravity })
+  expect reduce_survey(unit_meter(), known, observations, 3)
+    == reduce_survey(unit_meter(), network()[..2], observations, 3)
 }
 
 test "a jolt to the meter shows in the misclosure of its own stretch" {

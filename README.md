@@ -1,8 +1,8 @@
 # gravimeter
 
 A Stet package that converts a spring gravimeter's counter readings to milligals through the maker's
-interval table, and reduces a day's loop to station values and a misclosure. The arithmetic is exact,
-and each value is rounded once, half to even.
+interval table, reduces a day's loop to station values and a misclosure, and reduces a survey to known
+gravity. The arithmetic is exact, and each value is rounded once, half to even.
 
 Add it to a program with `stet add PATH/TO/gravimeter survey/gravimeter`, and then:
 
@@ -67,6 +67,78 @@ Those suppose that the maker worked out the bases from the factors as they're pr
 the boundary where a mistake first shows, and the mistake may be in a start, a factor or the first
 base below it. No boundary checks the last row's factor.
 
+## A survey
+A loop gives values on the meter's scale. To get gravity, tie the observations to known stations:
+
+```stet
+import survey/gravimeter {
+  Calibration, Correction, Counter, Interval, KnownStation, SurveyObservation,
+}
+import time
+
+fn seen(station: Str, clock: Str, reading: Counter, correction: Correction) -> SurveyObservation {
+  moment = time.parse("2026-06-01T{clock}:00Z") else panic("these times are valid")
+  SurveyObservation { station, time: moment, reading, correction }
+}
+
+fn main() {
+  printed = [
+    Interval { start: 2000, base: 2046.90, factor: 1.02345 },
+    Interval { start: 2100, base: 2149.24, factor: 1.02331 },
+    Interval { start: 2200, base: 2251.58, factor: 1.02318 },
+  ]
+  calibration = Calibration.from_printed(printed, 2300, 0.005)
+  known = [KnownStation { name: "Base", gravity: 979_812.345 }]
+  observations = [
+    seen("Base", "08:00", 2090, 0.02),
+    seen("Ridge", "09:00", 2210.5, 0.045),
+    seen("Base", "10:00", 2090.03, 0.06),
+    seen("Quarry", "11:00", 2051.306, 0.031),
+    seen("Base", "13:00", 2090.05, -0.012),
+  ]
+
+  survey = gravimeter.reduce_survey(calibration, known, observations, 3)
+  for entry in survey.entries { Console.print("{entry.station} {entry.value} {entry.difference}") }
+  for stretch in survey.stretches {
+    // Positions are counted from 0.
+    Console.print("stretch {stretch.from + 1} to {stretch.to + 1}: {stretch.misclosure}")
+  }
+
+  Console.print("misclosure {survey.misclosure}")
+}
+```
+
+It prints each observation's gravity and its difference from the one before, and then the misclosures:
+
+```text
+Base 979812.345 0.000
+Ridge 979935.644 123.299
+Base 979812.345 -123.299
+Quarry 979772.701 -39.644
+Base 979812.345 39.644
+stretch 1 to 3: 0.070
+stretch 3 to 5: -0.051
+misclosure 0.019
+```
+
+**A correction is added** to the converted reading, to give the *corrected value*. So if the tide makes
+the meter read 0.02 mGal low, the correction is +0.02. A meter above the station's mark reads low too,
+so its height gives a positive correction. The crew works it out, in mGal, and it's zero if left out.
+
+Every observation at a known station is a *control visit*, whose *offset* is its corrected value less
+the known gravity. A survey starts and ends with one, at the same station or different ones. A
+*stretch* runs from one control visit to the next, and along it the offset changes steadily with time.
+An observation's gravity is its corrected value less its offset. Visits aren't averaged.
+
+A stretch's misclosure is its later offset less its earlier one, each rounded once. The survey's is
+the same, of the last and first offsets.
+
+**Check each stretch's misclosure.** A mistyped known gravity or a jolt to the meter shows there. It's
+treated as drift, so the control visits still come out at their known gravities, and it may cancel out
+of the survey's misclosure. A mistyped gravity shows only in a stretch that joins its station to a
+different one. In a survey that visits just one known station, as above, it shifts every gravity alike
+and goes unseen.
+
 ## The calls
 | Call | What it does | Fails with |
 |-|-|-|
@@ -74,20 +146,21 @@ base below it. No boundary checks the last row's factor.
 | `Calibration.from_printed(rows, end, allowance)` | Works out a printed table's later bases, and checks the printed ones against them. | First `TableError`, for the first three reasons above. Then `BaseError`, at the lowest wrong boundary: `:beyond_allowance`, or else `:does_not_fit` if the worked-out base needs more than nine digits on either side of the point |
 | `calibration.convert(reading, places)` | Converts one reading, to between 0 and 18 decimal places. With 18, the value is exact. | `OutsideTable`, if the reading is below the first start or above `end` |
 | `reduce_loop(calibration, observations, drift, places)` | Returns a `Ledger`, with a value and a difference for each observation, the `misclosure`, and the `raw_misclosure` before drift. | `LoopError`: fewer than two observations, a last station that isn't the first, time that runs backward, a reading outside the table, or `:from_closure` on a loop that takes no time |
+| `reduce_survey(calibration, known, observations, places)` | Returns a `Survey`, with a gravity (as `value`) and a difference for each observation, the `stretches`, and the `misclosure`. | `SurveyError`: a known station that's listed twice, fewer than two observations, a first or else a last observation that isn't at a known station, time that runs backward, a reading outside the table, or a stretch that takes no time and has an observation between its control visits |
 
-| Drift | What's subtracted from each value |
+| A loop's drift | What's subtracted from each value |
 |-|-|
 | `:uncorrected` | Nothing |
 | `:per_hour(rate)` | `rate` mGal for each hour since the first observation |
 | `:from_closure` | The steady drift that brings the last value back to the first |
 
-Differences and misclosures are subtractions of the reported values, which is why they add up.
+A loop's differences and misclosures are subtractions of the reported values, which is why they add up.
 
-Readings, bases, factors, allowances and rates have up to nine digits on each side of the point, and
-a reading or an allowance can't be negative. To get one from text, call `read_counter`, `read_base`,
-`read_factor`, `read_allowance` or `read_drift_rate`, which return none for a number that doesn't fit,
-and never round it. A result is a `Milligals`, which is `units / 10^places` and prints with all of its
-places.
+Readings, bases, factors, allowances, rates, gravities and corrections have up to nine digits on each
+side of the point, and a reading or an allowance can't be negative. To get one from text, call
+`read_counter`, `read_base`, `read_factor`, `read_allowance`, `read_drift_rate`, `read_gravity` or
+`read_correction`, which return none for a number that doesn't fit, and never round it. A result is a
+`Milligals`, which is `units / 10^places` and prints with all of its places.
 
 Since a base has nine places, each interval but the last needs a width times its factor that fits in
 nine places too. It always does if the starts are whole. If they aren't, it's enough that the width
@@ -108,38 +181,56 @@ gives 0.5000000005, and neither call accepts that table.
 - Every rule below holds however the calibration was made.
 - Every reading in the table is converted, and one on a boundary gets the same value from either
   neighbor. One outside it is refused, with an error that holds the reading and the table's ends.
-- A converted reading or a station's value is the exact value, less any exact drift, rounded once,
-  half to even. With 18 places, a converted reading is exact. With no drift, a station's value is
-  what `convert` gives its reading.
+- A converted reading or a station's value in a loop is the exact value, less any exact drift, rounded
+  once, half to even. With 18 places, a converted reading is exact. With no drift, a station's value
+  is what `convert` gives its reading.
 - Rounding doesn't build up along a loop. The difference between any two of its values misses the
   exact difference by at most one unit of the last place.
 - A higher reading never converts to a lower value, at the same number of places.
 - A loop that returns to its starting reading with no drift closes to exactly zero. So does any loop
   whose drift is taken from its closure.
 - The differences between any two entries of a ledger add up to exactly the difference of their values.
-- The misclosure is the last value less the first. The raw one is the same, of what `convert` gives
-  those two readings.
+- A loop's misclosure is the last value less the first. The raw one is the same, of what `convert`
+  gives those two readings.
 - Each `read_` call returns exactly the number that its whole text spells, or none if there's no such
   number in its range. What a text spells is decided by Stet's own `decimal.read`.
 - A loop is refused exactly when one of the reasons under "The calls" applies. The error gives the
   first that does. For a wrong time or reading, it names the first such observation and its station.
+- A survey is refused exactly when one of its reasons under "The calls" applies. The error gives the
+  first that does, and names the first station, observation or stretch with that fault.
+- A survey has an entry for each observation, in order, and a stretch from each control visit to the
+  next. Each gravity is the exact corrected value less the exact offset, rounded once, half to even.
+  Each difference is a gravity less the one before, and each misclosure is a rounded offset less the
+  earlier rounded offset.
+- A control visit comes out at its station's known gravity, rounded to the places asked for.
+- A stretch that's reduced by itself is accepted, and gets the same gravities and the same misclosure
+  as in the whole survey.
+- A survey's differences add up to exactly its last gravity less its first, and its stretches'
+  misclosures add up to exactly its own.
+- A gravity within a stretch is between the two that each control visit's offset alone would give,
+  to within half a unit of the last place.
+- Rounding can't hide a jolt. A stretch's misclosure misses the exact change in its offset by at most
+  one unit of the last place.
 - A `Milligals` prints as exactly its value, with its sign and all of its places.
 - No call overflows, panics or runs forever.
 
 `stet prove` fails if any of these is left to tests. The proofs assume that Stet's standard library
-keeps its own claims, and that memory doesn't run out. They're about what the calls return: a `Ledger`
-or a `Milligals` is plain data, which a caller can build or change.
+keeps its own claims, and that memory doesn't run out. They're about what the calls return: a `Ledger`,
+a `Survey` or a `Milligals` is plain data, which a caller can build or change.
 
 ## What's checked at run time
 The package's own code has no check that can panic. But a `Counter`, `Base`, `Factor`, `Allowance`,
-`DriftRate` or `Places` that a caller makes from a plain number is checked in the caller's code, which
-panics if it's out of range. The `read_` calls, and ones such as `Counter.of`, return none instead.
+`DriftRate`, `Gravity`, `Correction` or `Places` that a caller makes from a plain number is checked in
+the caller's code, which panics if it's out of range. The `read_` calls, and ones such as `Counter.of`,
+return none instead.
 
 ## What's only tested
 - The text of each error, and of the numbers in it.
 - That the ranges are as wide as this page says, and which spellings of a number are accepted.
 - That the allowances suggested above are enough, on drawn tables of 70 rows and their excerpts.
+- That a season of 200,000 observations against 20,000 known stations takes under three seconds, with
+  short stretches or long ones. It takes about a tenth of a second.
 - That a new program can add the package, and run the examples above.
 
-In case a claim and the code share a mistake, rounding, printed tables and whole loops are also
-compared with a model in big integers, up to the largest numbers and times.
+In case a claim and the code share a mistake, rounding, printed tables, whole loops and whole surveys
+are also compared with a model in big integers, up to the largest numbers and times.

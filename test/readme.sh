@@ -21,6 +21,8 @@ stet add "$package" survey/gravimeter
 stet run src/main.stet > printed
 use_example 2
 stet run src/main.stet >> printed
+use_example 3
+stet run src/main.stet > survey
 
 diff - printed <<'END'
 2159.990
@@ -31,3 +33,6 @@ misclosure 0.006
 2149.245000000
 2353.894
 END
+
+# README.md shows what the survey prints.
+awk '/^```/ { inside = /text/; next } inside' "$package/README.md" | diff - survey

@@ -1,6 +1,6 @@
 // Uses the package as another program does, with every number read from text.
 
-import gravimeter { Calibration, Interval, Observation }
+import gravimeter { Calibration, Interval, KnownStation, Observation, SurveyObservation }
 
 fn row(start: Str, base: Str, factor: Str) -> Interval {
   Interval {
@@ -40,4 +40,18 @@ test "a table with rounded bases is accepted with an allowance that's typed in" 
   rows = [row("2000", "2046.90", "1.02345"), row("2100", "2149.24", "1.02331")]
   allowance = gravimeter.read_allowance("0.005") else panic("that's a valid allowance")
   expect Calibration.from_printed(rows, 2200, allowance).intervals[1].base == 2149.245
+}
+
+test "a known gravity and a correction that are typed in give a survey" {
+  calibration = Calibration.new([row("0", "0", "1")], 1000)
+  gravity = gravimeter.read_gravity("979812.345") else panic("that's a valid gravity")
+  correction = gravimeter.read_correction("+0.02") else panic("that's a valid correction")
+  visits = [
+    SurveyObservation { station: "Base", time: Moment.epoch(), reading: 10 },
+    SurveyObservation { station: "Ridge", time: Moment.epoch() + 1h, reading: 30, correction },
+    SurveyObservation { station: "Base", time: Moment.epoch() + 2h, reading: 10 },
+  ]
+  survey =
+    gravimeter.reduce_survey(calibration, [KnownStation { name: "Base", gravity }], visits, 3)
+  expect "{survey.entries[1].value}" == "979832.365"
 }

@@ -223,7 +223,6 @@ pub proof fn stretch_stands_alone(
   claim alone.misclosure == stretch.misclosure
   claim alone.stretches.size == 1 and alone.stretches[0].misclosure == stretch.misclosure
 
-  stretch_can_be_reduced(calibration, known, observations, stretch.from, stretch.to)
   stretch_gets_the_same_answers(calibration, known, observations, places, whole, number, at, own)
 }
 
@@ -493,24 +492,6 @@ proof fn offset_stays_in_range(
 
   spec low = exact - max(first_offset, last_offset)
   spec high = exact - min(first_offset, last_offset)
-  claim is_in_range(value, low, high)
-
-  period = last_time.micros() - first_time.micros()
-  since = time.micros() - first_time.micros()
-  numerator = (exact - first_offset) * period - (last_offset - first_offset) * since
-  rounding_stays_in_range(value, numerator, period, low, high)
-}
-
-proof fn rounding_stays_in_range(
-  value: Milligals,
-  numerator: Int,
-  denominator: Int,
-  low: Int,
-  high: Int,
-) {
-  require is_rounded(value, numerator, denominator), denominator > 0
-  require low * denominator <= numerator <= high * denominator
-
   claim is_in_range(value, low, high)
 }
 

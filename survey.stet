@@ -209,12 +209,6 @@ fn gravity_at(
   if to.index == at { return rounded(in_exact_units(to.gravity.units), places) }
 
   from = visits[next - 1]
-  prove every start in 0..at {
-    every end in at + 1..observations.size {
-      if is_stretch(known, observations, start, end) { start == from.index and end == to.index }
-    }
-  }
-
   observation = observations[at]
   gravity_between(from, to, corrected(calibration, observation), observation.time, places)
 }

@@ -1,6 +1,5 @@
 // Compares surveys, as a user sees them, with their rules worked out slowly in big integers.
 
-import arrays
 import big { Integer }
 import gravimeter {
   Base, Calibration, Correction, Counter, Factor, Gravity, Interval, KnownStation, Milligals,
@@ -176,7 +175,7 @@ test "surveys with ties and shared times match the model" (
     correction: Correction.units(-quarters(correction)),
   })
 
-  known = arrays.map(gravities, gravity => Gravity.units(quarters(gravity)))
+  known = [Gravity.units(quarters(gravities[0])), Gravity.units(quarters(gravities[1]))]
   expect matches_model(tied_season(0, 1, known, stops), each(0, 1))
 }
 

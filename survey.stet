@@ -189,6 +189,7 @@ fn check_survey(
   }
 }
 
+// `known` is only here for the claims.
 fn gravity_at(
   calibration: Calibration,
   known: [KnownStation],

@@ -1,7 +1,7 @@
 # Notes
 
 ## Open questions about the spec
-- With known stations listed as A, B, B, A, which is "the first station that's listed again"? The error names B, whose second listing comes first.
+- Is a station's gravity the median of its visits' exact gravities, or of its rounded entries? It's of the exact ones, since SPEC.md says never to round a rounded value. With an even number of visits, that can differ in the last place from what a crew gets by hand. Visits at exactly 120.0006 and 120.0016 have the entries 120.001 and 120.002, and the station is listed at 120.001, where halfway between those entries would round to 120.002.
 
 ## Rules that must always hold
 1. However a calibration was made, a reading on a boundary gets the same value from either neighboring interval. `Calibration.new` rejects a table where they disagree, and the error names the boundary.
@@ -15,6 +15,10 @@
 9. A control visit always comes out at its station's known gravity, rounded to the places asked for.
 10. A stretch stands alone: reduced by itself, it gets the same gravities and the same misclosure as in the whole survey.
 11. A survey's differences add up to exactly the last gravity less the first, and its stretches' misclosures add up to exactly the survey's.
+12. Every observation in a survey counts as a visit to exactly one listed station, the one with its name.
+13. A station's gravity is the median of its visits' exact gravities, rounded once, half to even. Its spread is its highest entry less its lowest.
+14. A station's gravity is never below the lowest of its entries, or above the highest.
+15. A known station that's visited is listed at its known gravity, rounded to the places asked for, with a spread of zero.
 
 ## Other rules
 - A printed table's later bases are worked out exactly, each from the worked-out base before it. The printed ones only catch typing mistakes, and may miss by the allowance in either direction, but no more.
@@ -23,10 +27,11 @@
 - A loop has three drift settings, all linear in time: no drift, a known rate, and a rate taken from the loop's own closure. The closure's rate comes from the first and last observations, and ignores any visit to that station in between.
 - A loop ends at the station where it began.
 - Observations may share a time, since field books often give only the minute. Two control visits in a row that share one each keep their own offset, but a stretch that takes no time can't have an observation between them.
-- A station that's visited more than once gets an entry for each visit. Visits aren't averaged.
+- A station that's visited more than once gets an entry for each visit. A survey also lists it once, in the order of first visits, and counts its visits in every stretch. A loop has no such list.
 - Station names are compared exactly, so a loop from "Base" to "base" isn't closed, and "base" isn't the known station "Base".
-- A known station that's listed twice is refused, even with the same gravity, and even if it's never visited. One that's listed once and never visited changes nothing.
-- A season of 200,000 observations against 20,000 known stations takes a few seconds at most, whether its stretches are short or long.
+- A known station that's listed twice is refused, even with the same gravity, and even if it's never visited. The error names the one whose second listing comes first, which is B in A, B, B, A.
+- A known station that's never visited changes nothing, and isn't among a survey's stations.
+- A season of 200,000 observations against 20,000 known stations takes a few seconds at most, whether its stretches are short or long, and whether it visits a few stations or all different ones.
 - An error's text counts observations from 1, and its `index` counts them from 0. A stretch's `from` and `to` count from 0 too.
 - A table with several wrong boundaries is rejected for the lowest. Its factors and order are checked first.
 - A number in text may have a sign, spare zeros or an exponent of up to three digits, as in "2.0935e3". Spaces and commas are refused.

@@ -45,6 +45,21 @@ pub fn Unrounded.round(self, places: Places) -> Milligals {
   Milligals { units: if rounds_up { below + 1 } else { below }, places }
 }
 
+// Rounds the value that's exactly halfway between this one and `other`, half to even.
+pub fn Unrounded.round_halfway_to(self, other: Unrounded, places: Places) -> Milligals {
+  proved require -(1 << 125) <= @whole <= 1 << 125, -(1 << 125) <= other.whole <= 1 << 125
+
+  parts = i128(@parts) * other.parts
+  part = i128(@part) * other.parts + i128(other.part) * @parts
+  sum = @whole + other.whole + part / parts
+
+  // Halfway is `sum` halves of an exact unit, and a fraction of one that's too fine for an
+  // Unrounded. Every tie is a whole number of halves, so all that matters of that fraction is
+  // whether it's zero, and a quarter can stand in for it.
+  quarters = 2 * Int(sum.floor_mod(2)) + if part % parts == 0 { 0 } else { 1 }
+  Unrounded { whole: sum.floor_div(2), part: quarters, parts: 4 }.round(places)
+}
+
 // The size of the last reported place, in exact units.
 fn last_place(places: Places) -> Int {
   claim result == Int(10).power(exact_places - places)

@@ -28,6 +28,46 @@ test "rounding agrees with big integers" (value: Unrounded, places: Places) {
   expect expected == Integer.from_i128(value.round(places).units)
 }
 
+test "two fractions can add up to a tie, and the smallest change breaks it" {
+  parts = 3 * (1 << 61)
+  whole = each(4, 6)
+  third = Unrounded { whole, part: 1, parts: 3 }
+  other = Unrounded { whole: 0, part: 2 * (1 << 61), parts }
+  expect third.round_halfway_to(other, 18).units == if whole == 4 { 2 } else { 4 }
+  expect third.round_halfway_to(Unrounded { ..other, part: other.part - 1 }, 18).units == whole / 2
+  expect third.round_halfway_to(Unrounded { ..other, part: other.part + 1 }, 18).units
+    == whole / 2 + 1
+}
+
+fn halfway_agrees(one: Unrounded, other: Unrounded, places: Places) -> Bool {
+  numerator = Integer.from_i128(one.whole)
+    .mul_int(one.parts)
+    .add_int(one.part)
+    .mul_int(other.parts)
+    .add(Integer.from_i128(other.whole).mul_int(other.parts).add_int(other.part).mul_int(one.parts))
+  step = Integer.from_int(10).pow(18 - places).mul_int(one.parts).mul_int(other.parts).mul_int(2)
+  numerator.div_rounded(step, :half_even)
+    == Integer.from_i128(one.round_halfway_to(other, places).units)
+}
+
+type Addable = Unrounded where -(1 << 125) <= it.whole <= 1 << 125
+
+test "halfway agrees with big integers" (one: Addable, other: Addable, places: Places) {
+  expect halfway_agrees(one, other, places)
+}
+
+test "halfway agrees with big integers around the ties on both sides of zero" {
+  for whole in -31..=31 {
+    for thirds in 0..3 {
+      for sixths in 0..6 {
+        one = Unrounded { whole, part: thirds, parts: 3 }
+        other = Unrounded { whole: -1, part: sixths, parts: 6 }
+        expect halfway_agrees(one, other, 18) and halfway_agrees(one, other, 17)
+      }
+    }
+  }
+}
+
 test "a value prints with all of its places" {
   expect "{Milligals { units: 2_052_310, places: 3 }}" == "2052.310"
   expect "{Milligals { units: -50, places: 3 }}" == "-0.050"

@@ -2,11 +2,11 @@
 //
 // Make a `Calibration` from the maker's table. Its `convert` takes one reading, and `reduce_loop`
 // turns a day's loop of timed readings into a ledger of station values. `reduce_survey` ties timed
-// readings to known stations, and gives each one's gravity.
+// readings to known stations, and gives the gravity of each reading and of each station.
 
 pub module
 
-part survey
+part survey, stations
 
 must be proved
 must not panic
@@ -14,7 +14,7 @@ must terminate
 
 import decimal
 import ./calibration as tables
-import ./milligals { Unrounded, is_rounded }
+import ./milligals { Unrounded, UnroundedValue, is_rounded, round_halfway }
 import ./slope { Slope, StationValue }
 
 pub type Milligals = milligals.Milligals

@@ -30,6 +30,14 @@ pub Milligals is Shown {
 pub data Unrounded { whole: i128, part: Int = 0, parts: Int = 1 }
   where 0 <= part < parts, whole < i128.max_value()
 
+// The bound leaves room to add two, or to round two and subtract them.
+pub type UnroundedValue = Unrounded where -(1 << 124) <= it.whole <= 1 << 124
+
+pub fn Unrounded.is_below(self, other: Unrounded) -> Bool {
+  if @whole != other.whole { return @whole < other.whole }
+  i128(@part) * other.parts < i128(other.part) * @parts
+}
+
 // Rounds half to even.
 pub fn Unrounded.round(self, places: Places) -> Milligals {
   claim result.places == places
@@ -45,13 +53,11 @@ pub fn Unrounded.round(self, places: Places) -> Milligals {
   Milligals { units: if rounds_up { below + 1 } else { below }, places }
 }
 
-// Rounds the value that's exactly halfway between this one and `other`, half to even.
-pub fn Unrounded.round_halfway_to(self, other: Unrounded, places: Places) -> Milligals {
-  proved require -(1 << 125) <= @whole <= 1 << 125, -(1 << 125) <= other.whole <= 1 << 125
-
-  parts = i128(@parts) * other.parts
-  part = i128(@part) * other.parts + i128(other.part) * @parts
-  sum = @whole + other.whole + part / parts
+// Rounds the value that's exactly halfway between two others, half to even.
+pub fn round_halfway(one: UnroundedValue, other: UnroundedValue, places: Places) -> Milligals {
+  parts = i128(one.parts) * other.parts
+  part = i128(one.part) * other.parts + i128(other.part) * one.parts
+  sum = one.whole + other.whole + part / parts
 
   // Halfway is `sum` halves of an exact unit, and a fraction of one that's too fine for an
   // Unrounded. Every tie is a whole number of halves, so all that matters of that fraction is

@@ -33,13 +33,13 @@ test "two fractions can add up to a tie, and the smallest change breaks it" {
   whole = each(4, 6)
   third = Unrounded { whole, part: 1, parts: 3 }
   other = Unrounded { whole: 0, part: 2 * (1 << 61), parts }
-  expect third.round_halfway_to(other, 18).units == if whole == 4 { 2 } else { 4 }
-  expect third.round_halfway_to(Unrounded { ..other, part: other.part - 1 }, 18).units == whole / 2
-  expect third.round_halfway_to(Unrounded { ..other, part: other.part + 1 }, 18).units
+  expect round_halfway(third, other, 18).units == if whole == 4 { 2 } else { 4 }
+  expect round_halfway(third, Unrounded { ..other, part: other.part - 1 }, 18).units == whole / 2
+  expect round_halfway(third, Unrounded { ..other, part: other.part + 1 }, 18).units
     == whole / 2 + 1
 }
 
-fn halfway_agrees(one: Unrounded, other: Unrounded, places: Places) -> Bool {
+fn halfway_agrees(one: UnroundedValue, other: UnroundedValue, places: Places) -> Bool {
   numerator = Integer.from_i128(one.whole)
     .mul_int(one.parts)
     .add_int(one.part)
@@ -47,12 +47,14 @@ fn halfway_agrees(one: Unrounded, other: Unrounded, places: Places) -> Bool {
     .add(Integer.from_i128(other.whole).mul_int(other.parts).add_int(other.part).mul_int(one.parts))
   step = Integer.from_int(10).pow(18 - places).mul_int(one.parts).mul_int(other.parts).mul_int(2)
   numerator.div_rounded(step, :half_even)
-    == Integer.from_i128(one.round_halfway_to(other, places).units)
+    == Integer.from_i128(round_halfway(one, other, places).units)
 }
 
-type Addable = Unrounded where -(1 << 125) <= it.whole <= 1 << 125
-
-test "halfway agrees with big integers" (one: Addable, other: Addable, places: Places) {
+test "halfway agrees with big integers" (
+  one: UnroundedValue,
+  other: UnroundedValue,
+  places: Places,
+) {
   expect halfway_agrees(one, other, places)
 }
 

@@ -17,8 +17,14 @@ pub data SurveyObservation {
 pub data Stretch { from: Size, to: Size, misclosure: Milligals }
 
 // There's an entry for each observation, in order, whose value is its gravity. `misclosure` is the
-// last rounded offset less the first.
-pub data Survey { entries: List<Entry>, stretches: List<Stretch>, misclosure: Milligals }
+// last rounded offset less the first. `stations` has each one that was visited, in the order of
+// first visits.
+pub data Survey {
+  entries: List<Entry>,
+  stretches: List<Stretch>,
+  misclosure: Milligals,
+  stations: List<SurveyStation>,
+}
 
 // An `index`, a `from` or a `to` is a position in the list of observations, counted from 0.
 pub type SurveyError =
@@ -75,10 +81,11 @@ pub fn reduce_survey(
   }
 
   visits = control_visits(calibration, known, observations)
-  values = List.filled_by(
+  gravities = List.filled_by(
     observations.size,
-    at => gravity_at(calibration, known, observations, visits, at, places),
+    at => gravity_at(calibration, known, observations, visits, at),
   )
+  values = gravities.map(gravity => reported(gravity, places))
   Survey {
     entries: List.filled_by(values.size, at => entry_at(observations[at].station, values, at)),
     stretches: List.filled_by(visits.size - 1, at => Stretch {
@@ -87,6 +94,7 @@ pub fn reduce_survey(
       misclosure: misclosure_between(visits[at], visits[at + 1], places),
     }),
     misclosure: misclosure_between(visits[0], visits[visits.size - 1], places),
+    stations: list_stations(observations, gravities, places),
   }
 }
 
@@ -196,22 +204,20 @@ fn gravity_at(
   observations: [SurveyObservation],
   visits: [ControlVisit],
   at: Size,
-  places: Places,
-) -> StationValue {
+) -> UnroundedValue {
   proved require at < observations.size, can_reduce_survey(calibration, known, observations)
   proved require visits.size >= 2, visits[0].index == 0
   proved require visits[visits.size - 1].index == observations.size - 1
   proved require are_in_turn(visits, calibration, known, observations)
-  claim result.places == places and is_gravity(result, calibration, known, observations, at)
 
   // Its stretch is found by position, since several control visits may share its time.
   next = visits.partition_point(visit => visit.index < at)
   to = visits[next]
-  if to.index == at { return rounded(in_exact_units(to.gravity.units), places) }
+  if to.index == at { return Unrounded { whole: in_exact_units(to.gravity.units) } }
 
   from = visits[next - 1]
   observation = observations[at]
-  gravity_between(from, to, corrected(calibration, observation), observation.time, places)
+  gravity_between(from, to, corrected(calibration, observation), observation.time)
 }
 
 fn gravity_between(
@@ -219,15 +225,14 @@ fn gravity_between(
   to: ControlVisit,
   value: SurveyValue,
   time: Moment,
-  places: Places,
-) -> StationValue {
+) -> UnroundedValue {
   proved require from.time <= time <= to.time, from.time < to.time
-  claim result.places == places
-  claim is_less_offset(result, value, time, from.offset, from.time, to.offset, to.time)
 
   drift = Slope { rise: to.offset - from.offset, run: (to.time - from.time).micros() }
-  drift.correct(value - from.offset, (time - from.time).micros(), places)
+  drift.remove_from(value - from.offset, (time - from.time).micros())
 }
+
+fn reported(exact: UnroundedValue, places: Places) -> StationValue { exact.round(places) }
 
 // The offsets are rounded before they're subtracted. If each stretch's misclosure were rounded by
 // itself, they wouldn't add up to the survey's.

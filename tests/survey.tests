@@ -34,6 +34,10 @@ fn stretches(survey: Survey) -> List<Text> {
   survey.stretches.map(stretch => "{stretch.from} to {stretch.to}: {stretch.misclosure}")
 }
 
+fn stations(survey: Survey) -> List<Text> {
+  survey.stations.map(one => "{one.name}, {one.visits}, {one.gravity}, {one.spread}")
+}
+
 fn refusal(known: [KnownStation], observations: [SurveyObservation]) -> Text {
   _ = reduce_survey(unit_meter(), known, observations, 3) catch e { return "{e}" }
   "accepted"
@@ -60,6 +64,8 @@ test "a day with corrections and a midday visit to the base gives gravities" {
   expect differences(survey) == ["0.000", "123.299", "-123.299", "-39.644", "39.644"]
   expect stretches(survey) == ["0 to 2: 0.070", "2 to 4: -0.051"]
   expect "{survey.misclosure}" == "0.019"
+  expect stations(survey)
+    == ["Base, 3, 979812.345, 0.000", "Ridge, 1, 979935.644, 0.000", "Quarry, 1, 979772.701, 0.000"]
 
   afternoon = reduce_survey(calibration, known, observations[2..], 3)
   expect gravities(afternoon) == ["979812.345", "979772.701", "979812.345"]
@@ -96,6 +102,7 @@ test "a known gravity with more places is rounded, and so is each offset" {
   known = [KnownStation { name: "A", gravity: 100.0025 }]
   survey = reduce_survey(unit_meter(), known, observations, 3)
   expect gravities(survey) == ["100.002", "100.002", "100.002"]
+  expect stations(survey) == ["A, 3, 100.002, 0.000"]
   expect stretches(survey) == ["0 to 1: 0.001", "1 to 2: 0.000"]
   expect "{survey.misclosure}" == "0.001"
 }
@@ -163,6 +170,108 @@ test "the largest numbers are reduced exactly" {
     "-999999999.999999999000000000",
   ]
   expect "{survey.misclosure}" == "1000000003999999997.999999996000000001"
+}
+
+test "a misread dial shows in a station's spread, and doesn't spoil its gravity" {
+  observations = [
+    seen("A", 8h, 10),
+    seen("X", 8h + 30m, 30.004),
+    seen("X", 9h + 30m, 31.002),
+    seen("A", 10h, 10),
+    seen("X", 10h + 30m, 30.001),
+    seen("A", 11h, 10),
+  ]
+  survey = reduce_survey(unit_meter(), network(), observations, 3)
+  expect gravities(survey) == ["100.000", "120.004", "121.002", "100.000", "120.001", "100.000"]
+  expect stations(survey) == ["A, 3, 100.000, 0.000", "X, 3, 120.004, 1.001"]
+}
+
+test "a station with two visits is halfway between them, whatever their stretches' drift" {
+  observations = [
+    seen("A", 8h, 10),
+    seen("X", 9h, 30.01),
+    seen("A", 10h, 10.02),
+    seen("X", 11h, 30.036),
+    seen("B", 14h, 60.06),
+  ]
+  survey = reduce_survey(unit_meter(), network(), observations, 3)
+  expect gravities(survey) == ["100.000", "120.000", "100.000", "120.006", "150.000"]
+  expect stations(survey)
+    == ["A, 2, 100.000, 0.000", "X, 2, 120.003, 0.006", "B, 1, 150.000, 0.000"]
+}
+
+test "a station's tie goes to even, on both sides of zero" {
+  observations = [
+    seen("C", 8h, 10),
+    seen("Y", 8h + 10m, 20),
+    seen("X", 8h + 20m, 8.999),
+    seen("Y", 8h + 30m, 20.001),
+    seen("X", 8h + 40m, 8.998),
+    seen("C", 9h, 10),
+  ]
+  expect stations(reduce_survey(unit_meter(), network(), observations, 3))
+    == ["C, 2, -7.000, 0.000", "Y, 2, 3.000, 0.001", "X, 2, -8.002, 0.001"]
+}
+
+test "stations are listed by their exact names, in the order of first visits" {
+  observations = [
+    seen("B", 8h, 60),
+    seen("x", 8h + 10m, 20),
+    seen("X", 8h + 20m, 30.009),
+    seen("X", 8h + 20m, 30),
+    seen("X", 8h + 30m, 30.5),
+    seen("X", 8h + 40m, 30.003),
+    seen("A", 9h, 10),
+  ]
+  expect stations(reduce_survey(unit_meter(), network(), observations, 3)) == [
+    "B, 1, 150.000, 0.000",
+    "x, 1, 110.000, 0.000",
+    "X, 4, 120.006, 0.500",
+    "A, 1, 100.000, 0.000",
+  ]
+}
+
+test "a station with the largest numbers is listed exactly" {
+  widest = Interval { start: 0, base: 0, factor: 999_999_999.999999999 }
+  known = [KnownStation { name: "A", gravity: 999_999_999.999999999 }]
+  observations = [
+    seen("A", 8h, 0, -999_999_999.999999999),
+    seen("X", 9h, 999_999_999.999999999, 999_999_999.999999999),
+    seen("X", 10h, 0, -999_999_999.999999999),
+    seen("A", 11h, 0, -999_999_999.999999999),
+  ]
+  survey = reduce_survey(Calibration.new([widest], 999_999_999.999999999), known, observations, 18)
+  expect stations(survey) == [
+    "A, 2, 999999999.999999999000000000, 0.000000000000000000",
+    "X, 2, 500000001999999998.999999998000000000, 1000000001999999997.999999998000000001",
+  ]
+}
+
+// Halfway between the entries is 120.0015, which would round to 120.002.
+test "a station's gravity is rounded once, from its visits' exact gravities" {
+  observations = [
+    seen("A", 8h, 10),
+    seen("X", 9h, 30.0006),
+    seen("X", 10h, 30.0016),
+    seen("A", 11h, 10),
+  ]
+  survey = reduce_survey(unit_meter(), network(), observations, 3)
+  expect gravities(survey)[1..3] == ["120.001", "120.002"]
+  expect stations(survey)[1] == "X, 2, 120.001, 0.001"
+}
+
+// The first two visits have the same entry, and the first is the higher.
+test "the middle two visits are chosen by their exact gravities" {
+  observations = [
+    seen("A", 8h, 10),
+    seen("X", 9h, 30.0014),
+    seen("X", 9h, 30.0006),
+    seen("X", 9h, 30.0018),
+    seen("X", 9h, 30.0024),
+    seen("A", 11h, 10),
+  ]
+  expect stations(reduce_survey(unit_meter(), network(), observations, 3))[1]
+    == "X, 4, 120.002, 0.001"
 }
 
 test "a survey is refused for the first of its faults" {

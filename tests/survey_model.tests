@@ -3,7 +3,7 @@
 import big { Integer }
 import gravimeter {
   Base, Calibration, Correction, Counter, Factor, Gravity, Interval, KnownStation, Milligals,
-  OutsideTable, Places, SurveyError, SurveyObservation,
+  OutsideTable, Places, SurveyError, SurveyObservation, SurveyStation,
 }
 
 const billion = 1_000_000_000
@@ -74,14 +74,67 @@ fn Season.offset(self, at: Size) -> Integer {
   @corrected(at).sub(Integer.from_int(gravity.units).mul_int(billion))
 }
 
+// In units of 10^-18 mGal. The denominator is positive.
+data Ratio { numerator: Integer, denominator: Int }
+
 // The offset is a mean of the two around it, each weighted by the time to the other.
-fn Season.gravity(self, at: Size, places: Places) -> Integer {
+fn Season.exact_gravity(self, at: Size) -> Ratio {
   (from, to) = @controls_around(at)
-  if from == to { return rounded(@corrected(at).sub(@offset(at)), 1, places) }
+  if from == to {
+    return Ratio { numerator: @corrected(at).sub(@offset(at)), denominator: 1 }
+  }
+
   since = (@seen[at].time - @seen[from].time).micros()
   until = (@seen[to].time - @seen[at].time).micros()
   weighted = @offset(from).mul_int(until).add(@offset(to).mul_int(since))
-  rounded(@corrected(at).mul_int(since + until).sub(weighted), since + until, places)
+  Ratio {
+    numerator: @corrected(at).mul_int(since + until).sub(weighted),
+    denominator: since + until,
+  }
+}
+
+fn Season.gravity(self, at: Size, places: Places) -> Integer {
+  exact = @exact_gravity(at)
+  rounded(exact.numerator, exact.denominator, places)
+}
+
+// In the order of first visits.
+fn Season.names(self) -> List<Text> {
+  var names = List<Text>()
+  for visit in @seen { names.push_unique(visit.station) }
+  names
+}
+
+// Puts the visits' exact gravities over one denominator, so that they can be sorted as integers.
+fn Season.median(self, visits: [Size], places: Places) -> Integer {
+  var common = Integer.from_int(1), numerators = List<Integer>()
+  for at in visits {
+    exact = @exact_gravity(at)
+    numerators = numerators.map(numerator => numerator.mul_int(exact.denominator))
+    numerators.push(exact.numerator.mul(common))
+    common = common.mul_int(exact.denominator)
+  }
+
+  numerators.sort_with(is_less)
+  step = Integer.from_int(10).pow(18 - places).mul(common)
+  middle = visits.size / 2
+  median = if visits.size % 2 == 1 {
+    numerators[middle].div_rounded(step, :half_even)
+  } else {
+    numerators[middle - 1].add(numerators[middle]).div_rounded(step.mul_int(2), :half_even)
+  }
+
+  median else panic("no denominator is zero")
+}
+
+fn Season.has_station(self, station: SurveyStation, places: Places) -> Bool {
+  visits =
+    List.filled_by(@seen.size, at => Size(at)).filter(at => @seen[at].station == station.name)
+  var entries = visits.map(at => @gravity(at, places))
+  entries.sort_with(is_less)
+  station.visits == visits.size
+    and is_exactly(station.gravity, @median(visits, places), places)
+    and is_exactly(station.spread, entries[entries.size - 1].sub(entries[0]), places)
 }
 
 fn Season.misclosure(self, from: Size, to: Size, places: Places) -> Integer {
@@ -92,6 +145,8 @@ fn rounded(numerator: Integer, denominator: Int, places: Places) -> Integer {
   step = Integer.from_int(10).pow(18 - places).mul_int(denominator)
   numerator.div_rounded(step, :half_even) else panic("a stretch with a station in it takes time")
 }
+
+fn is_less(one: Integer, other: Integer) -> Bool { one.compare(other) < 0 }
 
 fn is_exactly(value: Milligals, units: Integer, places: Places) -> Bool {
   Integer.from_i128(value.units) == units and value.places == places
@@ -123,6 +178,8 @@ fn matches_model(season: Season, places: Places) -> Bool {
       )
     )
     and is_exactly(survey.misclosure, season.misclosure(0, season.seen.size - 1, places), places)
+    and survey.stations.map(station => station.name) == season.names()
+    and survey.stations.all(station => season.has_station(station, places))
 }
 
 type Place = base | pier | ridge | quarry
@@ -179,6 +236,24 @@ test "surveys with ties and shared times match the model" (
   expect matches_model(tied_season(0, 1, known, stops), each(0, 1))
 }
 
+// Readings are a few units of the eighteenth place, and drift splits those into fractions. So the
+// order of a station's visits, and which way it rounds, often turn on less than one such unit.
+test "stations whose visits differ by the smallest amounts match the model" (
+  drawn: [(Place, Few); 10],
+) {
+  stops = List.filled_by(drawn.size, at => {
+    (place, reading) = drawn[at]
+    Stop {
+      place: if place is :base { :base } else { :ridge },
+      time: Moment.epoch() + 1h * at,
+      reading: Counter.units(reading),
+      correction: 0,
+    }
+  })
+
+  expect matches_model(tied_season(0, 0.000000001, [0, 0], stops), each(17, 18))
+}
+
 // Most stations are known and times mostly rise, so that the later checks are reached too.
 test "surveys with any faults get the model's error" (extra: Place, drawn: [(Place, Few, Few); 4]) {
   listed: List<Place> = [:base, :pier, extra]
@@ -216,4 +291,22 @@ test "the largest numbers over the longest time match the model" {
   gravities = [Gravity.units(-most), Gravity.units(most)]
   season = tied_season(Base.units(most), 999_999_999.999999999, gravities, stops)
   expect season.fault() is none and matches_model(season, each(0, 3, 18))
+}
+
+test "a station with the largest numbers in two of the longest stretches matches the model" {
+  top: Counter = 999_999_999.999999999
+  most = 999_999_999_999_999_999 * each(-1, 1)
+  earliest = Moment.checked_from_micros(-(1 << 59)) else panic("that's in range")
+  latest = Moment.checked_from_micros(1 << 59) else panic("that's in range")
+  correction = Correction.units(most)
+  stops = [
+    Stop { place: :base, time: earliest, reading: each(0, top), correction },
+    Stop { place: :ridge, time: earliest + 1us, reading: each(0, top), correction },
+    Stop { place: :pier, time: Moment.epoch() + 1us, reading: each(0, top), correction: 0 },
+    Stop { place: :ridge, time: latest - 1us, reading: each(0, top), correction },
+    Stop { place: :base, time: latest, reading: each(0, top), correction },
+  ]
+  gravities = [Gravity.units(-most), Gravity.units(most)]
+  season = tied_season(Base.units(most), 999_999_999.999999999, gravities, stops)
+  expect season.fault() is none and matches_model(season, each(0, 18))
 }

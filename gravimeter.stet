@@ -14,7 +14,7 @@ must terminate
 
 import decimal
 import ./calibration as tables
-import ./milligals { Unrounded, UnroundedValue, is_rounded, round_halfway }
+import ./milligals { Fraction, Unrounded, UnroundedValue, is_halfway, is_rounded, round_halfway }
 import ./slope { Slope, StationValue }
 
 pub type Milligals = milligals.Milligals

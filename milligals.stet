@@ -34,6 +34,8 @@ pub data Unrounded { whole: i128, part: Int = 0, parts: Int = 1 }
 pub type UnroundedValue = Unrounded where -(1 << 124) <= it.whole <= 1 << 124
 
 pub fn Unrounded.is_below(self, other: Unrounded) -> Bool {
+  claim result == @fraction().is_below(other.fraction())
+
   if @whole != other.whole { return @whole < other.whole }
   i128(@part) * other.parts < i128(other.part) * @parts
 }
@@ -55,6 +57,8 @@ pub fn Unrounded.round(self, places: Places) -> Milligals {
 
 // Rounds the value that's exactly halfway between two others, half to even.
 pub fn round_halfway(one: UnroundedValue, other: UnroundedValue, places: Places) -> Milligals {
+  claim result.places == places and is_halfway(result, one.fraction(), other.fraction())
+
   parts = i128(one.parts) * other.parts
   part = i128(one.part) * other.parts + i128(other.part) * one.parts
   sum = one.whole + other.whole + part / parts
@@ -63,7 +67,11 @@ pub fn round_halfway(one: UnroundedValue, other: UnroundedValue, places: Places)
   // Unrounded. Every tie is a whole number of halves, so all that matters of that fraction is
   // whether it's zero, and a quarter can stand in for it.
   quarters = 2 * Int(sum.floor_mod(2)) + if part % parts == 0 { 0 } else { 1 }
-  Unrounded { whole: sum.floor_div(2), part: quarters, parts: 4 }.round(places)
+  halfway = Unrounded { whole: sum.floor_div(2), part: quarters, parts: 4 }.round(places)
+  proof quarter_stands_in(halfway, sum, part % parts, parts)
+  prove sum * parts + part % parts
+    == one.fraction().numerator * other.parts + other.fraction().numerator * one.parts
+  halfway
 }
 
 // The size of the last reported place, in exact units.
@@ -82,6 +90,43 @@ pub spec fn is_rounded(value: Milligals, numerator: Int, denominator: Int) -> Bo
   step = Int(10).power(exact_places - value.places) * denominator
   error = value.units * step - numerator
   if value.units % 2 == 0 { -step <= 2 * error <= step } else { -step < 2 * error < step }
+}
+
+// A value of `numerator / denominator` exact units, with no limit on either.
+pub spec data Fraction { numerator: Int, denominator: Int }
+
+pub spec fn Unrounded.fraction(self) -> Fraction {
+  Fraction { numerator: @whole * @parts + @part, denominator: @parts }
+}
+
+pub spec fn Fraction.rounds_to(self, value: Milligals) -> Bool {
+  is_rounded(value, @numerator, @denominator)
+}
+
+// Both denominators have to be positive.
+pub spec fn Fraction.is_below(self, other: Fraction) -> Bool {
+  opaque
+
+  @numerator * other.denominator < other.numerator * @denominator
+}
+
+// Whether `value` is the exact mean of the two, rounded once.
+pub spec fn is_halfway(value: Milligals, one: Fraction, other: Fraction) -> Bool {
+  opaque
+
+  is_rounded(
+    value,
+    one.numerator * other.denominator + other.numerator * one.denominator,
+    2 * (one.denominator * other.denominator),
+  )
+}
+
+// `halves + part / parts` halves of an exact unit round the same way for any `part` but zero.
+proof fn quarter_stands_in(value: Milligals, halves: Int, part: Int, parts: Int) {
+  require 0 <= part < parts
+  require is_rounded(value, 2 * halves + if part == 0 { 0 } else { 1 }, 4)
+
+  claim is_rounded(value, halves * parts + part, 2 * parts)
 }
 
 // A number's padded digits are those of its whole part, followed by those of its fraction.

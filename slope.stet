@@ -1,6 +1,6 @@
 // Takes a steady drift out of a value, and only then rounds it.
 
-import ./milligals { Milligals, Places, Unrounded, UnroundedValue, is_rounded }
+import ./milligals { Milligals, Places, Unrounded, is_rounded }
 
 // No two Moments are further apart than this.
 pub type Microseconds = Int where 0 <= it <= 1 << 60
@@ -22,10 +22,11 @@ pub fn Slope.correct(self, value: ExactSum, elapsed: Microseconds, places: Place
 }
 
 // Returns `value - rise * elapsed / run`.
-pub fn Slope.remove_from(self, value: ExactSum, elapsed: Microseconds) -> UnroundedValue {
+pub fn Slope.remove_from(self, value: ExactSum, elapsed: Microseconds) -> Unrounded {
   proved require @fits(elapsed)
   claim result.parts == @run
   claim result.whole * @run + result.part == value * @run - @rise * elapsed
+  claim -(1 << 124) <= result.whole <= 1 << 124
 
   // `rise * elapsed` can need more than 128 bits, so the division comes first, and its remainder is
   // multiplied separately.

@@ -86,6 +86,10 @@ pub fn reduce_survey(
     at => gravity_at(calibration, known, observations, visits, at),
   )
   values = gravities.map(gravity => reported(gravity, places))
+  prove every at, value in values { is_gravity(value, calibration, known, observations, at) } by {
+    exact_gravity_rounds_to_gravity(value, calibration, known, observations, at)
+  }
+
   Survey {
     entries: List.filled_by(values.size, at => entry_at(observations[at].station, values, at)),
     stretches: List.filled_by(visits.size - 1, at => Stretch {
@@ -209,6 +213,7 @@ fn gravity_at(
   proved require visits.size >= 2, visits[0].index == 0
   proved require visits[visits.size - 1].index == observations.size - 1
   proved require are_in_turn(visits, calibration, known, observations)
+  claim result.fraction() == exact_gravity(calibration, known, observations, at)
 
   // Its stretch is found by position, since several control visits may share its time.
   next = visits.partition_point(visit => visit.index < at)
@@ -227,12 +232,17 @@ fn gravity_between(
   time: Moment,
 ) -> UnroundedValue {
   proved require from.time <= time <= to.time, from.time < to.time
+  claim result.fraction() == less_offset(value, time, from.offset, from.time, to.offset, to.time)
 
   drift = Slope { rise: to.offset - from.offset, run: (to.time - from.time).micros() }
   drift.remove_from(value - from.offset, (time - from.time).micros())
 }
 
-fn reported(exact: UnroundedValue, places: Places) -> StationValue { exact.round(places) }
+fn reported(exact: UnroundedValue, places: Places) -> StationValue {
+  claim result.places == places and exact.fraction().rounds_to(result)
+
+  exact.round(places)
+}
 
 // The offsets are rounded before they're subtracted. If each stretch's misclosure were rounded by
 // itself, they wouldn't add up to the survey's.
@@ -452,6 +462,68 @@ pub spec fn is_less_offset(
   period = last_time.micros() - first_time.micros()
   since = time.micros() - first_time.micros()
   is_rounded(value, (exact - first_offset) * period - (last_offset - first_offset) * since, period)
+}
+
+// The gravity of observation `at` before it's rounded, in a survey that can be reduced.
+internal spec fn exact_gravity(
+  calibration: Calibration,
+  known: [KnownStation],
+  observations: [SurveyObservation],
+  at: Int,
+) -> Fraction {
+  opaque
+
+  observation = observations[at]
+  exact = exact_corrected(calibration, observation)
+  if is_control(known, observation) {
+    return Fraction {
+      numerator: exact - exact_offset(calibration, known, observation),
+      denominator: 1,
+    }
+  }
+
+  from = observations[observations[..at].find_last_where(other => is_control(known, other)) else 0]
+  to = observations[at + (observations[at..].find_where(other => is_control(known, other)) else 0)]
+  less_offset(
+    exact,
+    observation.time,
+    exact_offset(calibration, known, from),
+    from.time,
+    exact_offset(calibration, known, to),
+    to.time,
+  )
+}
+
+// What `is_less_offset` rounds.
+spec fn less_offset(
+  exact: Int,
+  time: Moment,
+  first_offset: Int,
+  first_time: Moment,
+  last_offset: Int,
+  last_time: Moment,
+) -> Fraction {
+  opaque
+
+  period = last_time.micros() - first_time.micros()
+  since = time.micros() - first_time.micros()
+  Fraction {
+    numerator: (exact - first_offset) * period - (last_offset - first_offset) * since,
+    denominator: period,
+  }
+}
+
+proof fn exact_gravity_rounds_to_gravity(
+  value: Milligals,
+  calibration: Calibration,
+  known: [KnownStation],
+  observations: [SurveyObservation],
+  at: Int,
+) {
+  require can_reduce_survey(calibration, known, observations), 0 <= at < observations.size
+  require exact_gravity(calibration, known, observations, at).rounds_to(value)
+
+  claim is_gravity(value, calibration, known, observations, at)
 }
 
 pub spec fn Survey.has_gravities(

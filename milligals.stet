@@ -121,6 +121,72 @@ pub spec fn is_halfway(value: Milligals, one: Fraction, other: Fraction) -> Bool
   )
 }
 
+pub proof fn fractions_round_in_order(
+  low: Fraction,
+  low_value: Milligals,
+  high: Fraction,
+  high_value: Milligals,
+) {
+  require low.denominator > 0, high.denominator > 0, not high.is_below(low)
+  require low.rounds_to(low_value),
+    high.rounds_to(high_value),
+    low_value.places == high_value.places
+
+  claim low_value.units <= high_value.units
+
+  // Put both over one denominator.
+  scaling_keeps_rounding(low_value, low.numerator, low.denominator, high.denominator)
+  scaling_keeps_rounding(high_value, high.numerator, high.denominator, low.denominator)
+  numerators_round_in_order(
+    low.numerator * high.denominator,
+    low_value,
+    high.numerator * low.denominator,
+    high_value,
+    low.denominator * high.denominator,
+  )
+}
+
+proof fn scaling_keeps_rounding(value: Milligals, numerator: Int, denominator: Int, scale: Int) {
+  require is_rounded(value, numerator, denominator), scale > 0
+
+  claim is_rounded(value, numerator * scale, denominator * scale)
+}
+
+proof fn numerators_round_in_order(
+  low: Int,
+  low_value: Milligals,
+  high: Int,
+  high_value: Milligals,
+  denominator: Int,
+) {
+  require is_rounded(low_value, low, denominator), is_rounded(high_value, high, denominator)
+  require low <= high, denominator > 0, low_value.places == high_value.places
+
+  claim low_value.units <= high_value.units
+}
+
+pub proof fn halfway_rounds_between(
+  value: Milligals,
+  low: Fraction,
+  low_value: Milligals,
+  high: Fraction,
+  high_value: Milligals,
+) {
+  require low.denominator > 0, high.denominator > 0, not high.is_below(low)
+  require low.rounds_to(low_value), high.rounds_to(high_value), is_halfway(value, low, high)
+  require low_value.places == value.places, high_value.places == value.places
+
+  claim low_value.units <= value.units <= high_value.units
+
+  halfway = Fraction {
+    numerator: low.numerator * high.denominator + high.numerator * low.denominator,
+    denominator: 2 * (low.denominator * high.denominator),
+  }
+
+  fractions_round_in_order(low, low_value, halfway, value)
+  fractions_round_in_order(halfway, value, high, high_value)
+}
+
 // `halves + part / parts` halves of an exact unit round the same way for any `part` but zero.
 proof fn quarter_stands_in(value: Milligals, halves: Int, part: Int, parts: Int) {
   require 0 <= part < parts

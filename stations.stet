@@ -6,34 +6,293 @@ part of gravimeter
 // gravity among its entries less the lowest.
 pub data SurveyStation { name: Text, visits: Size, gravity: Milligals, spread: Milligals }
 
-// `gravities` has each observation's exact gravity.
+// `gravities` has each observation's exact gravity, and `values` has the same ones rounded.
 fn list_stations(
   observations: [SurveyObservation],
   gravities: [UnroundedValue],
+  values: [StationValue],
   places: Places,
 ) -> List<SurveyStation> {
-  proved require gravities.size == observations.size
-
-  // A Map keeps its names in the order that they were added.
-  var by_name = Map<Text, List<UnroundedValue>>()
-  for at, observation in observations {
-    by_name.get_or_insert(observation.station, []).push(gravities[at])
+  proved require gravities.size == observations.size, are_rounded(values, gravities, places)
+  claim result.map(station => station.name) == names_in(observations)
+  claim every station in result {
+    station.combines(visits_to(station.name, observations), fractions(gravities), values, places)
   }
 
-  by_name.map((name, own) => combine_visits(name, own, places))
+  visits_by_name(observations)
+    .map((name, visits) => combine_visits(name, visits, gravities, values, places))
 }
 
-fn combine_visits(name: Str, gravities: [UnroundedValue], places: Places) -> SurveyStation {
-  proved require gravities.size > 0
+// Finds the positions of each station's observations. A Map keeps its names in the order that they
+// were added.
+fn visits_by_name(observations: [SurveyObservation]) -> Map<Text, List<Int>> {
+  claim result.keys() == names_in(observations)
+  claim every name, visits in result { visits == visits_to(name, observations) and visits.size > 0 }
 
-  var rising = copy gravities
-  rising.sort_with((one, other) => one.is_below(other))
-  visits = rising.size
-  SurveyStation {
-    name,
-    visits,
-    // With an odd number of visits, these two are the same one.
-    gravity: round_halfway(rising[(visits - 1) / 2], rising[visits / 2], places),
-    spread: change(reported(rising[0], places), reported(rising[visits - 1], places)),
+  var by_name = Map<Text, List<Int>>()
+  for at, observation in observations {
+    invariant by_name.keys() == names_in(observations[..at])
+    invariant every name, visits in by_name {
+      visits == visits_to(name, observations[..at]) and visits.size > 0
+    }
+
+    by_name.get_or_insert(observation.station, []).push(at)
   }
+
+  by_name
+}
+
+fn combine_visits(
+  name: Str,
+  visits: [Int],
+  gravities: [UnroundedValue],
+  values: [StationValue],
+  places: Places,
+) -> SurveyStation {
+  proved require visits.size > 0, every at in visits { 0 <= at < gravities.size }
+  proved require are_rounded(values, gravities, places)
+  claim result.name == name and result.combines(visits, fractions(gravities), values, places)
+
+  rising = sorted_by_gravity(visits, gravities)
+  count = rising.size
+
+  // With an odd number of visits, these two are the same one.
+  low = rising[(count - 1) / 2]
+  high = rising[count / 2]
+  station = SurveyStation {
+    name,
+    visits: count,
+    gravity: round_halfway(gravities[low], gravities[high], places),
+    spread: change(values[rising[0]], values[rising[count - 1]]),
+  }
+
+  proof middle_two_give_the_median(station.gravity, visits, rising, fractions(gravities))
+  proof ends_give_the_spread(station, visits, rising, fractions(gravities), values, places)
+  station
+}
+
+fn sorted_by_gravity(visits: [Int], gravities: [UnroundedValue]) -> List<Int> {
+  proved require every at in visits { 0 <= at < gravities.size }
+  claim is_in_order(result, visits, fractions(gravities))
+
+  var rising = copy visits
+  prove every a in visits {
+    every b in visits {
+      every c in visits {
+        if gravities[a].is_below(gravities[c]) {
+          gravities[a].is_below(gravities[b]) or gravities[b].is_below(gravities[c])
+        }
+      }
+    }
+  }
+
+  rising.sort_with((one, other) => gravities[one].is_below(gravities[other]))
+  rising
+}
+
+// The stations' names, each once, in the order of first visits.
+pub spec fn names_in(observations: [SurveyObservation]) -> [Text] {
+  claim every name in result {
+    any observation in observations { observation.station == name }
+  }
+
+  claim every observation in observations { result.has(observation.station) }
+  claim every j in 0..result.size {
+    every i in 0..j { result[i] != result[j] }
+  }
+
+  last = observations.last() else return []
+  earlier = names_in(observations[..observations.size - 1])
+  if earlier.has(last.station) { earlier } else { earlier + [last.station] }
+}
+
+// The positions of the observations at a station.
+pub spec fn visits_to(name: Str, observations: [SurveyObservation]) -> [Int] {
+  claim result.size == observations.count(observation => observation.station == name)
+  claim every at in result {
+    0 <= at < observations.size and observations[at].station == name
+  }
+
+  claim every at, observation in observations {
+    if observation.station == name { result.has(at) }
+  }
+
+  last = observations.last() else return []
+  earlier = visits_to(name, observations[..observations.size - 1])
+  if last.station == name { earlier + [observations.size - 1] } else { earlier }
+}
+
+pub spec fn Survey.has_stations(
+  self,
+  calibration: Calibration,
+  known: [KnownStation],
+  observations: [SurveyObservation],
+  places: Places,
+) -> Bool {
+  exact = exact_gravities(calibration, known, observations)
+  values = @entries.map(entry => entry.value)
+  @stations.map(station => station.name) == names_in(observations) and every station in @stations {
+    station.combines(visits_to(station.name, observations), exact, values, places)
+  }
+}
+
+spec fn exact_gravities(
+  calibration: Calibration,
+  known: [KnownStation],
+  observations: [SurveyObservation],
+) -> [Fraction] {
+  range_list(0, observations.size).map(at => exact_gravity(calibration, known, observations, at))
+}
+
+// Whether this is what the observations at the positions `visits` come to. `exact` has every
+// observation's exact gravity, and `values` has the gravity in its entry.
+spec fn SurveyStation.combines(
+  self,
+  visits: [Int],
+  exact: [Fraction],
+  values: [Milligals],
+  places: Places,
+) -> Bool {
+  (every at in visits { 0 <= at < exact.size and at < values.size })
+    and @visits == visits.size
+    and @gravity.places == places
+    and @spread.places == places
+    and is_median(@gravity, visits, exact)
+    and @spans(visits, values)
+}
+
+// Whether `value` is halfway between the middle two of the visits' exact gravities, rounded once.
+// With an odd number of visits, both are the middle one.
+spec fn is_median(value: Milligals, visits: [Int], exact: [Fraction]) -> Bool {
+  opaque
+
+  (every at in visits { 0 <= at < exact.size }) and any low in visits {
+    any high in visits {
+      has_rank(exact[low], (visits.size - 1) / 2, visits.map(at => exact[at]))
+        and has_rank(exact[high], visits.size / 2, visits.map(at => exact[at]))
+        and is_halfway(value, exact[low], exact[high])
+    }
+  }
+}
+
+// Whether `gravity` could be at position `rank`, if they were all put in order of size.
+spec fn has_rank(gravity: Fraction, rank: Int, all: [Fraction]) -> Bool {
+  all.count(other => other.is_below(gravity)) <= rank
+    and all.count(other => gravity.is_below(other)) <= all.size - 1 - rank
+}
+
+// Whether the spread runs from the visits' lowest entry to their highest, with the gravity in it.
+spec fn SurveyStation.spans(self, visits: [Int], values: [Milligals]) -> Bool {
+  opaque
+
+  (every at in visits { 0 <= at < values.size }) and any lowest in visits {
+    any highest in visits {
+      (every at in visits {
+        values[lowest].units <= values[at].units <= values[highest].units
+      })
+        and @spread.units == values[highest].units - values[lowest].units
+        and values[lowest].units <= @gravity.units <= values[highest].units
+    }
+  }
+}
+
+spec fn fractions(gravities: [UnroundedValue]) -> [Fraction] {
+  gravities.map(gravity => gravity.fraction())
+}
+
+spec fn are_rounded(values: [Milligals], gravities: [UnroundedValue], places: Places) -> Bool {
+  values.size == gravities.size and every at, value in values {
+    value.places == places and gravities[at].fraction().rounds_to(value)
+  }
+}
+
+// Whether `rising` is `visits`, in order of their exact gravities.
+spec fn is_in_order(rising: [Int], visits: [Int], exact: [Fraction]) -> Bool {
+  is_permutation(rising, visits)
+    and rising.size == visits.size
+    and (every at in rising { 0 <= at < exact.size })
+    and every j in 0..rising.size {
+      every i in 0..=j { not exact[rising[j]].is_below(exact[rising[i]]) }
+    }
+}
+
+proof fn middle_two_give_the_median(
+  value: Milligals,
+  visits: [Int],
+  rising: [Int],
+  exact: [Fraction],
+) {
+  require visits.size > 0, is_in_order(rising, visits, exact)
+  require every at in visits { 0 <= at < exact.size }
+  require is_halfway(value, exact[rising[(visits.size - 1) / 2]], exact[rising[visits.size / 2]])
+
+  claim is_median(value, visits, exact)
+
+  position_is_rank(visits, rising, exact, (visits.size - 1) / 2)
+  position_is_rank(visits, rising, exact, visits.size / 2)
+}
+
+proof fn position_is_rank(visits: [Int], rising: [Int], exact: [Fraction], rank: Int) {
+  require is_in_order(rising, visits, exact), 0 <= rank < visits.size
+  require every at in visits { 0 <= at < exact.size }
+
+  claim visits.has(rising[rank])
+  claim has_rank(exact[rising[rank]], rank, visits.map(at => exact[at]))
+
+  gravity = exact[rising[rank]]
+  sorted = rising.map(at => exact[at])
+  prove is_permutation(sorted, visits.map(at => exact[at]))
+  prove sorted[rank..].count(other => other.is_below(gravity)) == 0
+  prove sorted[..rank + 1].count(other => gravity.is_below(other)) == 0
+  prove has_rank(gravity, rank, sorted)
+}
+
+proof fn ends_give_the_spread(
+  station: SurveyStation,
+  visits: [Int],
+  rising: [Int],
+  exact: [Fraction],
+  values: [Milligals],
+  places: Places,
+) {
+  require visits.size > 0, is_in_order(rising, visits, exact), values.size == exact.size
+  require every at in visits { 0 <= at < exact.size }
+  require every at, value in values {
+    value.places == places and exact[at].denominator > 0 and exact[at].rounds_to(value)
+  }
+
+  spec last = visits.size - 1
+  spec low = exact[rising[last / 2]]
+  spec high = exact[rising[visits.size / 2]]
+
+  require station.gravity.places == places, is_halfway(station.gravity, low, high)
+  require station.spread.units == values[rising[last]].units - values[rising[0]].units
+
+  claim station.spans(visits, values)
+
+  prove every i in 0..=last {
+    values[rising[0]].units <= values[rising[i]].units <= values[rising[last]].units
+  } by {
+    milligals.fractions_round_in_order(
+      exact[rising[0]],
+      values[rising[0]],
+      exact[rising[i]],
+      values[rising[i]],
+    )
+    milligals.fractions_round_in_order(
+      exact[rising[i]],
+      values[rising[i]],
+      exact[rising[last]],
+      values[rising[last]],
+    )
+  }
+
+  milligals.halfway_rounds_between(
+    station.gravity,
+    low,
+    values[rising[last / 2]],
+    high,
+    values[rising[visits.size / 2]],
+  )
+  permutation_has_same_items(rising, visits)
 }

@@ -68,6 +68,7 @@ pub fn reduce_survey(
   observations: [SurveyObservation],
   places: Places,
 ) -> Survey fails SurveyError {
+  claim never panics
   claim succeeds == can_reduce_survey(calibration, known, observations)
   claim if fails SurveyError(error) { error.is_first_fault(calibration, known, observations) }
   claim if succeeds {
@@ -80,6 +81,10 @@ pub fn reduce_survey(
     result.has_misclosures(calibration, known, observations, places)
   }
 
+  claim if succeeds {
+    result.has_stations(calibration, known, observations, places)
+  }
+
   visits = control_visits(calibration, known, observations)
   gravities = List.filled_by(
     observations.size,
@@ -90,15 +95,18 @@ pub fn reduce_survey(
     exact_gravity_rounds_to_gravity(value, calibration, known, observations, at)
   }
 
+  entries = List.filled_by(values.size, at => entry_at(observations[at].station, values, at))
+  prove identical(entries.map(entry => entry.value), values)
+  prove identical(fractions(gravities), exact_gravities(calibration, known, observations))
   Survey {
-    entries: List.filled_by(values.size, at => entry_at(observations[at].station, values, at)),
+    entries,
     stretches: List.filled_by(visits.size - 1, at => Stretch {
       from: visits[at].index,
       to: visits[at + 1].index,
       misclosure: misclosure_between(visits[at], visits[at + 1], places),
     }),
     misclosure: misclosure_between(visits[0], visits[visits.size - 1], places),
-    stations: list_stations(observations, gravities, places),
+    stations: list_stations(observations, gravities, values, places),
   }
 }
 

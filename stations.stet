@@ -67,7 +67,7 @@ fn combine_visits(
   }
 
   proof middle_two_give_the_median(station.gravity, visits, rising, fractions(gravities))
-  proof ends_give_the_spread(station, visits, rising, fractions(gravities), values, places)
+  proof entries_are_in_order_too(station, visits, rising, fractions(gravities), values, places)
   station
 }
 
@@ -159,6 +159,7 @@ spec fn SurveyStation.combines(
     and @spread.places == places
     and is_median(@gravity, visits, exact)
     and @spans(visits, values)
+    and is_in_the_middle(@gravity, visits.map(at => values[at]))
 }
 
 // Whether `value` is halfway between the middle two of the visits' exact gravities, rounded once.
@@ -194,6 +195,15 @@ spec fn SurveyStation.spans(self, visits: [Int], values: [Milligals]) -> Bool {
         and values[lowest].units <= @gravity.units <= values[highest].units
     }
   }
+}
+
+// Whether at least half of the entries are at or below `gravity`, and at least half are at or above
+// it. So one misread dial among three or more can't take it outside the range of the others.
+spec fn is_in_the_middle(gravity: Milligals, entries: [Milligals]) -> Bool {
+  opaque
+
+  2 * entries.count(entry => entry.units <= gravity.units) >= entries.size
+    and 2 * entries.count(entry => entry.units >= gravity.units) >= entries.size
 }
 
 spec fn fractions(gravities: [UnroundedValue]) -> [Fraction] {
@@ -247,7 +257,8 @@ proof fn position_is_rank(visits: [Int], rising: [Int], exact: [Fraction], rank:
   prove has_rank(gravity, rank, sorted)
 }
 
-proof fn ends_give_the_spread(
+// Rounding keeps the visits' order, so the lowest and highest entries are at the ends.
+proof fn entries_are_in_order_too(
   station: SurveyStation,
   visits: [Int],
   rising: [Int],
@@ -269,21 +280,16 @@ proof fn ends_give_the_spread(
   require station.spread.units == values[rising[last]].units - values[rising[0]].units
 
   claim station.spans(visits, values)
+  claim is_in_the_middle(station.gravity, visits.map(at => values[at]))
 
-  prove every i in 0..=last {
-    values[rising[0]].units <= values[rising[i]].units <= values[rising[last]].units
+  prove every j in 0..=last {
+    every i in 0..=j { values[rising[i]].units <= values[rising[j]].units }
   } by {
     milligals.fractions_round_in_order(
-      exact[rising[0]],
-      values[rising[0]],
       exact[rising[i]],
       values[rising[i]],
-    )
-    milligals.fractions_round_in_order(
-      exact[rising[i]],
-      values[rising[i]],
-      exact[rising[last]],
-      values[rising[last]],
+      exact[rising[j]],
+      values[rising[j]],
     )
   }
 
@@ -295,4 +301,30 @@ proof fn ends_give_the_spread(
     values[rising[visits.size / 2]],
   )
   permutation_has_same_items(rising, visits)
+  permutation_map(rising, visits, at => values.get(at) else station.gravity)
+  middle_two_are_in_the_middle(
+    station.gravity,
+    rising.map(at => values[at]),
+    visits.map(at => values[at]),
+  )
+}
+
+proof fn middle_two_are_in_the_middle(
+  gravity: Milligals,
+  sorted: [Milligals],
+  entries: [Milligals],
+) {
+  require is_permutation(sorted, entries), sorted.size > 0
+  require every j in 0..sorted.size {
+    every i in 0..=j { sorted[i].units <= sorted[j].units }
+  }
+
+  require sorted[(sorted.size - 1) / 2].units <= gravity.units <= sorted[sorted.size / 2].units
+
+  claim is_in_the_middle(gravity, entries)
+
+  half = (sorted.size + 1) / 2
+  prove sorted[..half].count(entry => entry.units <= gravity.units) == half
+  prove sorted[sorted.size / 2..].count(entry => entry.units >= gravity.units) == half
+  prove is_in_the_middle(gravity, sorted)
 }

@@ -94,6 +94,8 @@ fn main() {
     seen("Ridge", "09:00", 2210.5, 0.045),
     seen("Base", "10:00", 2090.03, 0.06),
     seen("Quarry", "11:00", 2051.306, 0.031),
+    seen("Ridge", "12:00", 2211.562, 0.008),  // This dial was misread by one unit.
+    seen("Ridge", "12:10", 2210.561, 0.005),
     seen("Base", "13:00", 2090.05, -0.012),
   ]
 
@@ -105,20 +107,31 @@ fn main() {
   }
 
   Console.print("misclosure {survey.misclosure}")
+  for station in survey.stations {
+    Console.print(
+      "{station.name}: visits {station.visits}, gravity {station.gravity}, spread {station.spread}"
+    )
+  }
 }
 ```
 
-It prints each observation's gravity and its difference from the one before, and then the misclosures:
+It prints each observation's gravity and its difference from the one before, then the misclosures, and
+then the list of stations:
 
 ```text
 Base 979812.345 0.000
 Ridge 979935.644 123.299
 Base 979812.345 -123.299
 Quarry 979772.701 -39.644
-Base 979812.345 39.644
+Ridge 979936.692 163.991
+Ridge 979935.668 -1.024
+Base 979812.345 -123.323
 stretch 1 to 3: 0.070
-stretch 3 to 5: -0.051
+stretch 3 to 7: -0.051
 misclosure 0.019
+Base: visits 3, gravity 979812.345, spread 0.000
+Ridge: visits 3, gravity 979935.668, spread 1.048
+Quarry: visits 1, gravity 979772.701, spread 0.000
 ```
 
 **A correction is added** to the converted reading, to give the *corrected value*. So if the tide makes
@@ -128,7 +141,7 @@ so its height gives a positive correction. The crew works it out, in mGal, and i
 Every observation at a known station is a *control visit*, whose *offset* is its corrected value less
 the known gravity. A survey starts and ends with one, at the same station or different ones. A
 *stretch* runs from one control visit to the next, and along it the offset changes steadily with time.
-An observation's gravity is its corrected value less its offset. Visits aren't averaged.
+An observation's gravity is its corrected value less its offset.
 
 A stretch's misclosure is its later offset less its earlier one, each rounded once. The survey's is
 the same, of the last and first offsets.
@@ -139,6 +152,16 @@ of the survey's misclosure. A mistyped gravity shows only in a stretch that join
 different one. In a survey that visits just one known station, as above, it shifts every gravity alike
 and goes unseen.
 
+**`stations` has one gravity for each station** that was visited, in the order of first visits. It's the
+median of all its visits, in whichever stretches they fall: the middle one by size, or halfway between
+the middle two. So with three visits or more, one misread dial doesn't spoil it, as Ridge shows. Its
+`spread` is its highest entry less its lowest, and a wide one marks a station to read again. With one
+visit, or at a known station, the spread is always zero, so it says nothing about the reading.
+
+The median is taken of the exact gravities, and then rounded once, half to even. With an even number
+of visits, its last place can differ by one from what the rounded entries would give. Visits at exactly
+120.0006 and 120.0016 have the entries 120.001 and 120.002, and the station is listed at 120.001.
+
 ## The calls
 | Call | What it does | Fails with |
 |-|-|-|
@@ -146,7 +169,7 @@ and goes unseen.
 | `Calibration.from_printed(rows, end, allowance)` | Works out a printed table's later bases, and checks the printed ones against them. | First `TableError`, for the first three reasons above. Then `BaseError`, at the lowest wrong boundary: `:beyond_allowance`, or else `:does_not_fit` if the worked-out base needs more than nine digits on either side of the point |
 | `calibration.convert(reading, places)` | Converts one reading, to between 0 and 18 decimal places. With 18, the value is exact. | `OutsideTable`, if the reading is below the first start or above `end` |
 | `reduce_loop(calibration, observations, drift, places)` | Returns a `Ledger`, with a value and a difference for each observation, the `misclosure`, and the `raw_misclosure` before drift. | `LoopError`: fewer than two observations, a last station that isn't the first, time that runs backward, a reading outside the table, or `:from_closure` on a loop that takes no time |
-| `reduce_survey(calibration, known, observations, places)` | Returns a `Survey`, with a gravity (as `value`) and a difference for each observation, the `stretches`, and the `misclosure`. | `SurveyError`: a known station that's listed twice, fewer than two observations, a first or else a last observation that isn't at a known station, time that runs backward, a reading outside the table, or a stretch that takes no time and has an observation between its control visits |
+| `reduce_survey(calibration, known, observations, places)` | Returns a `Survey`, with a gravity (as `value`) and a difference for each observation, the `stretches`, the `misclosure`, and the `stations`, each with its `name`, `visits`, `gravity` and `spread`. | `SurveyError`: a known station that's listed twice, fewer than two observations, a first or else a last observation that isn't at a known station, time that runs backward, a reading outside the table, or a stretch that takes no time and has an observation between its control visits |
 
 | A loop's drift | What's subtracted from each value |
 |-|-|
@@ -211,6 +234,15 @@ gives 0.5000000005, and neither call accepts that table.
   to within half a unit of the last place.
 - Rounding can't hide a jolt. A stretch's misclosure misses the exact change in its offset by at most
   one unit of the last place.
+- A survey lists each station that was visited once, in the order of first visits, and no other. Every
+  observation counts as a visit to the one with its name.
+- A station's gravity is the median of its visits' exact gravities, rounded once, half to even. Its
+  spread is its highest entry less its lowest.
+- A station's gravity is never below its lowest entry, or above its highest. At least half of its
+  entries are at or below it, and at least half are at or above it. So with three visits or more, one
+  wrong entry can't take it outside the range of the others.
+- A known station that's visited is listed at its known gravity, rounded to the places asked for, with
+  a spread of zero.
 - A `Milligals` prints as exactly its value, with its sign and all of its places.
 - No call overflows, panics or runs forever.
 
@@ -229,7 +261,8 @@ return none instead.
 - That the ranges are as wide as this page says, and which spellings of a number are accepted.
 - That the allowances suggested above are enough, on drawn tables of 70 rows and their excerpts.
 - That a season of 200,000 observations against 20,000 known stations takes under three seconds, with
-  short stretches or long ones. It takes about a tenth of a second.
+  short stretches or long ones, at a few stations or all different ones. It takes about a tenth of a
+  second.
 - That a new program can add the package, and run the examples above.
 
 In case a claim and the code share a mistake, rounding, printed tables, whole loops and whole surveys

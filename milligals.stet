@@ -69,8 +69,6 @@ pub fn round_halfway(one: UnroundedValue, other: UnroundedValue, places: Places)
   quarters = 2 * Int(sum.floor_mod(2)) + if part % parts == 0 { 0 } else { 1 }
   halfway = Unrounded { whole: sum.floor_div(2), part: quarters, parts: 4 }.round(places)
   proof quarter_stands_in(halfway, sum, part % parts, parts)
-  prove sum * parts + part % parts
-    == one.fraction().numerator * other.parts + other.fraction().numerator * one.parts
   halfway
 }
 
@@ -134,8 +132,10 @@ pub proof fn fractions_round_in_order(
 
   claim low_value.units <= high_value.units
 
-  // Put both over one denominator.
+  // Multiply each above and below by the other's denominator.
   scaling_keeps_rounding(low_value, low.numerator, low.denominator, high.denominator)
+
+  // After this one, both have the same denominator.
   scaling_keeps_rounding(high_value, high.numerator, high.denominator, low.denominator)
   numerators_round_in_order(
     low.numerator * high.denominator,

@@ -613,11 +613,6 @@ proof fn observation_is_listed(
   require survey.has_stations(calibration, known, observations, places), at < observations.size
 
   claim any station in survey.stations { station.name == observations[at].station }
-
-  names = survey.stations.map(station => station.name)
-  prove names.has(observations[at].station)
-  number = names.find_where(name => name == observations[at].station) else 0
-  prove survey.stations[number].name == observations[at].station
 }
 
 // A station's spread is the difference of two of its entries, and its gravity is between them.
@@ -664,7 +659,6 @@ proof fn known_station_has_one_gravity(
   claim station.gravity.places == places and is_rounded(station.gravity, exact, 1)
   claim station.spread.places == places and station.spread.units == 0
 
-  prove gravimeter.known_gravity(known, station.name) == known[listed].gravity
   prove every entry in survey.entries {
     if entry.station == station.name {
       entry.value.places == places and is_rounded(entry.value, exact, 1)
@@ -675,8 +669,6 @@ proof fn known_station_has_one_gravity(
     every other in survey.entries {
       if one.station == station.name and other.station == station.name { one.value == other.value }
     }
-  } by {
-    fraction_rounds_one_way(one.value, other.value, exact, 1)
   }
 
   station_has_end_entries(calibration, known, observations, places, survey, number)

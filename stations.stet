@@ -76,6 +76,8 @@ fn sorted_by_gravity(visits: [Int], gravities: [UnroundedValue]) -> List<Int> {
   claim is_in_order(result, visits, fractions(gravities))
 
   var rising = copy visits
+
+  // Comparing fractions is a valid order, which the sort needs.
   prove every a in visits {
     every b in visits {
       every c in visits {
@@ -251,7 +253,6 @@ proof fn position_is_rank(visits: [Int], rising: [Int], exact: [Fraction], rank:
 
   gravity = exact[rising[rank]]
   sorted = rising.map(at => exact[at])
-  prove is_permutation(sorted, visits.map(at => exact[at]))
   prove sorted[rank..].count(other => other.is_below(gravity)) == 0
   prove sorted[..rank + 1].count(other => gravity.is_below(other)) == 0
   prove has_rank(gravity, rank, sorted)
@@ -301,7 +302,6 @@ proof fn entries_are_in_order_too(
     values[rising[visits.size / 2]],
   )
   permutation_has_same_items(rising, visits)
-  permutation_map(rising, visits, at => values.get(at) else station.gravity)
   middle_two_are_in_the_middle(
     station.gravity,
     rising.map(at => values[at]),
@@ -326,5 +326,4 @@ proof fn middle_two_are_in_the_middle(
   half = (sorted.size + 1) / 2
   prove sorted[..half].count(entry => entry.units <= gravity.units) == half
   prove sorted[sorted.size / 2..].count(entry => entry.units >= gravity.units) == half
-  prove is_in_the_middle(gravity, sorted)
 }

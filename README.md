@@ -146,17 +146,21 @@ An observation's gravity is its corrected value less its offset.
 A stretch's misclosure is its later offset less its earlier one, each rounded once. The survey's is
 the same, of the last and first offsets.
 
-**Check each stretch's misclosure.** A mistyped known gravity or a jolt to the meter shows there. It's
-treated as drift, so the control visits still come out at their known gravities, and it may cancel out
-of the survey's misclosure. A mistyped gravity shows only in a stretch that joins its station to a
-different one. In a survey that visits just one known station, as above, it shifts every gravity alike
-and goes unseen.
+**Check each stretch's misclosure.** A mistyped known gravity, a dial that's misread at a control visit
+or a jolt to the meter shows there. It's treated as drift, so the control visits still come out at
+their known gravities, and it may cancel out of the survey's misclosure. A mistyped gravity shows only
+in a stretch that joins its station to a different one. In a survey that visits just one known
+station, as above, it shifts every gravity alike and goes unseen.
 
 **`stations` has one gravity for each station** that was visited, in the order of first visits. It's the
 median of all its visits, in whichever stretches they fall: the middle one by size, or halfway between
-the middle two. So with three visits or more, one misread dial doesn't spoil it, as Ridge shows. Its
-`spread` is its highest entry less its lowest, and a wide one marks a station to read again. With one
-visit, or at a known station, the spread is always zero, so it says nothing about the reading.
+the middle two. So with three visits or more, one misread dial at that station doesn't spoil it, as
+Ridge shows. Its `spread` is its highest entry less its lowest, and a wide one marks a station to read
+again. With one visit, or at a known station, the spread is always zero, so it says nothing about the
+reading.
+
+**The median doesn't guard against a misread control visit.** That moves the other stations' entries in
+the stretches on both sides of it, so a station can be wrong and still have a spread of zero.
 
 The median is taken of the exact gravities, and then rounded once, half to even. With an even number
 of visits, its last place can differ by one from what the rounded entries would give. Visits at exactly
@@ -191,64 +195,76 @@ and the factor have at most nine places between them. A width of 0.5 with a fact
 gives 0.5000000005, and neither call accepts that table.
 
 ## What's proved
+**Tables**
 - `Calibration.new` accepts a table exactly when it has an interval, its factors are positive, its
-  starts rise to its end, and its intervals agree at every boundary. An error holds the first wrong
-  factor or start, or else the lowest wrong boundary and the exact value from each side of it.
+  starts rise to its end, and its intervals agree at every boundary.
 - `Calibration.from_printed` accepts a table exactly when it has an interval, its factors are positive,
   its starts rise to its end, and each worked-out base fits and is within the allowance of the printed
-  one. An error holds the first wrong factor or start, or else the lowest wrong boundary and its exact
-  worked-out base. If that misses the allowance, the error says so, and holds the printed base too.
-- In an accepted printed table, each base that's used is exactly the worked-out one, and is within
-  the allowance of the printed one. The first base, the starts, the factors and the end are as given.
+  one. It uses exactly the worked-out bases. The first base, the starts, the factors and the end are
+  as given.
 - With an allowance of zero, the two calls accept the same tables, and make equal calibrations.
-- Every rule below holds however the calibration was made.
-- Every reading in the table is converted, and one on a boundary gets the same value from either
-  neighbor. One outside it is refused, with an error that holds the reading and the table's ends.
-- A converted reading or a station's value in a loop is the exact value, less any exact drift, rounded
-  once, half to even. With 18 places, a converted reading is exact. With no drift, a station's value
-  is what `convert` gives its reading.
-- Rounding doesn't build up along a loop. The difference between any two of its values misses the
-  exact difference by at most one unit of the last place.
+- An error holds the first wrong factor or start, or else the lowest wrong boundary. With a boundary,
+  `new` gives the exact value from each side. `from_printed` gives the exact worked-out base, and the
+  printed one too if they're further apart than the allowance.
+
+**Readings,** with a calibration from either call
+- Every reading in the table is converted. One outside it is refused, with an error that holds the
+  reading and the table's ends.
+- A converted reading is the exact value, rounded once, half to even. With 18 places, it's exact.
+- A reading on a boundary gets the same value from either neighbor.
 - A higher reading never converts to a lower value, at the same number of places.
+
+**Loops**
+- A loop is refused exactly when one of its reasons under "The calls" applies. The error gives the
+  first that does. For a wrong time or reading, it names the first such observation and its station.
+- Each value is the exact value less any exact drift, rounded once, half to even. With no drift, it's
+  what `convert` gives the reading.
+- The misclosure is the last value less the first. The raw one is what that would be with no drift.
 - A loop that returns to its starting reading with no drift closes to exactly zero. So does any loop
   whose drift is taken from its closure.
-- The differences between any two entries of a ledger add up to exactly the difference of their values.
-- A loop's misclosure is the last value less the first. The raw one is the same, of what `convert`
-  gives those two readings.
-- Each `read_` call returns exactly the number that its whole text spells, or none if there's no such
-  number in its range. What a text spells is decided by Stet's own `decimal.read`.
-- A loop is refused exactly when one of the reasons under "The calls" applies. The error gives the
-  first that does. For a wrong time or reading, it names the first such observation and its station.
+- The differences between any two entries add up to exactly the difference of their values. That
+  misses the exact difference by at most one unit of the last place, so rounding doesn't build up.
+
+**Surveys**
 - A survey is refused exactly when one of its reasons under "The calls" applies. The error gives the
-  first that does, and names the first station, observation or stretch with that fault.
-- A survey has an entry for each observation, in order, and a stretch from each control visit to the
-  next. Each gravity is the exact corrected value less the exact offset, rounded once, half to even.
-  Each difference is a gravity less the one before, and each misclosure is a rounded offset less the
-  earlier rounded offset.
+  first that does, and names the first observation or stretch with that fault, or the station whose
+  second listing comes first.
+- There's an entry for each observation, in order, and a stretch from each control visit to the next.
+- An entry's gravity is the exact corrected value less the exact offset, rounded once, half to even.
 - A control visit comes out at its station's known gravity, rounded to the places asked for.
-- A stretch that's reduced by itself is accepted, and gets the same gravities and the same misclosure
-  as in the whole survey.
-- A survey's differences add up to exactly its last gravity less its first, and its stretches'
-  misclosures add up to exactly its own.
-- A gravity within a stretch is between the two that each control visit's offset alone would give,
-  to within half a unit of the last place.
-- Rounding can't hide a jolt. A stretch's misclosure misses the exact change in its offset by at most
-  one unit of the last place.
-- A survey lists each station that was visited once, in the order of first visits, and no other. Every
+- Drift never overshoots. An entry's gravity is between what it would be with the offset at the start
+  of its stretch and with the offset at the end, to within half a unit of the last place.
+- A misclosure is the later offset, rounded, less the earlier one, rounded. A stretch's misses the exact
+  change by at most one unit of the last place, so rounding can't hide a jolt that's bigger than that.
+- Each difference is an entry's gravity less the one before. The differences add up to exactly the
+  last gravity less the first, and the stretches' misclosures add up to exactly the survey's.
+- A stretch that's reduced by itself is accepted. Its entries' gravities and its misclosure are the
+  same as in the whole survey.
+
+**A survey's stations**
+- Each station that was visited is listed once, in the order of first visits, and no other is. Every
   observation counts as a visit to the one with its name.
 - A station's gravity is the median of its visits' exact gravities, rounded once, half to even. Its
   spread is its highest entry less its lowest.
-- A station's gravity is never below its lowest entry, or above its highest. At least half of its
-  entries are at or below it, and at least half are at or above it. So with three visits or more, one
-  wrong entry can't take it outside the range of the others.
+- Its gravity is never below its lowest entry, or above its highest. At least half of its entries are
+  at or below it, and at least half are at or above it. So with three visits or more, one wrong entry
+  can't take it outside the range of the others. But one misread control visit can make them all wrong.
 - A known station that's visited is listed at its known gravity, rounded to the places asked for, with
   a spread of zero.
+
+**Numbers, and every call**
+- Each `read_` call returns exactly the number that its whole text spells, or none if there's no such
+  number in its range. What a text spells is decided by Stet's own `decimal.read`.
 - A `Milligals` prints as exactly its value, with its sign and all of its places.
 - No call overflows, panics or runs forever.
 
 `stet prove` fails if any of these is left to tests. The proofs assume that Stet's standard library
 keeps its own claims, and that memory doesn't run out. They're about what the calls return: a `Ledger`,
 a `Survey` or a `Milligals` is plain data, which a caller can build or change.
+
+They take the field book as it's given. A known station's zero spread and a `:from_closure` loop's zero
+misclosure hold even if a reading is wrong. Names are compared exactly, so a visit to "base" is a new
+station, and isn't a control visit to "Base".
 
 ## What's checked at run time
 The package's own code has no check that can panic. But a `Counter`, `Base`, `Factor`, `Allowance`,

@@ -1,5 +1,64 @@
 # Reviews
 
+## 2027-01-07, at c39d24f
+One bug was found. No answer or error was wrong.
+
+### Bug: a program that calls `reduce_survey` can't be released
+- **Input.** Make a new folder with a copy of package.stet, and with README.md's third example, under
+  "A survey", as src/main.stet. Run `stet add PATH/TO/gravimeter survey/gravimeter`, and then
+  `stet release`.
+- **The right answer.** It passes, and writes out/main. SPEC.md asks for "a package that other programs
+  import", and `stet release` is how a program ships. README.md's other two examples are released this
+  way, and so is the survey example at 6734cb1, before surveys listed their stations.
+- **What it did.** It exits with 1, and builds nothing:
+
+  ```text
+  deps/survey.gravimeter/stations.stet:52: a caller doesn't meet this `proved require`. Fails in `Map.map` when self = Map { "": [] }.
+  deps/survey.gravimeter/survey.stet:220: not proved: `reduce_survey` calls it, and doesn't prove it. The search got stuck at line 91.
+  release: FAILED: callers have yet to meet the `proved require` at deps/survey.gravimeter/stations.stet:52.
+  ```
+
+  The program's `stet prove` fails too, with or without `--thorough`. The example from 6734cb1, which
+  never reads `stations`, fails in the same way with today's package, so an upgrade stops a program
+  that could ship before.
+- **What still passes.** In that program, `stet build` and `stet prove deps` pass, and the built program
+  prints the right list. The package's own `stet release` passes. test/readme.sh only runs the examples.
+
+### What else was tried
+All of it ran in new programs that add the package. The first two ran in both a plain build and a
+development one, against a separate model in Python's exact fractions.
+- 60,000 drawn tables with a loop or a survey, of which about 38,500 had one fault or several. They
+  reached every error, with names that look like numbers or hold braces, tabs, NULs or accents. Every
+  answer agreed, and so did each error's whole text.
+- A table of 200,000 rows, with a survey and each kind of loop, of 200,000 observations. Also one
+  station's visits in orders that slow some sorts, 100,000 visits that differ only at the 18th place or
+  beyond, and 200,000 control visits at one time. The slowest reduction took 0.10 s.
+- Numbers that don't come through a `read_` call: literals, `Counter.of`, floats, other Decimals, CSV and
+  JSON. None that was out of range got in, and none was rounded unless the caller asked.
+- Passing a gravity as a reading, ordering `Milligals` with `<`, and decoding a `Calibration` from JSON,
+  which the compiler refuses.
+- One calibration used by 32 tasks, each with the same survey moved by whole years. All agreed. Changing
+  the rows afterward didn't change the calibration.
+
+### For the owner to decide
+These follow the rules as they're written, and are numbered on from the last review's five, which are
+still open. In 6 to 8, the table gives each reading its own value, and there are three places. In 6 and
+7, A is known at 100.
+
+6. **Should a stretch have a longest time?** A mistyped date at the last control visit goes unseen. In
+   A 08:00 10, three visits of X 09:00 30.1, A 10:00 10.2, X is 120.000. With the last one dated a day
+   late, X is 120.092. Its spread is still 0.000, and the misclosures are still 0.200.
+7. **Should a line that's entered twice be refused?** It counts as two visits, which can undo the median.
+   In A 08:00 10, X 09:00 30, X 10:00 31 (for 30), X 11:00 30, A 12:00 10, X is 120.000. With the misread
+   line entered twice, X is 120.500, and its spread is 1.000 either way. But a crew may also get the same
+   reading twice in a minute.
+8. **Should `:from_closure` use a visit to the loop's first station along the way?** NOTES.md says that it
+   doesn't. In the loop A 08:00 10, X 09:00 30.2, A 10:00 10.4, A 12:00 10, X is 20.200 above A, where a
+   survey of the same readings gives 20.000. Both misclosures are 0.000. Only A's middle entry shows it.
+9. **Should a table's end be checked against its intervals' widths?** With 23000 typed for 2300 in
+   README.md's printed table, a reading of 2910.5, typed for 2210.5, is converted to 2978.545 and isn't
+   refused. README.md names the unchecked last factor, but not the unchecked end.
+
 ## 2027-01-07, at 1316bca
 No bug was found in the code. README.md promised too much about a misread dial: see question 1.
 

@@ -19,6 +19,7 @@
 13. A station's gravity is the median of its visits' exact gravities, rounded once, half to even. Its spread is its highest entry less its lowest.
 14. A station's gravity is never below the lowest of its entries, or above the highest.
 15. A known station that's visited is listed at its known gravity, rounded to the places asked for, with a spread of zero.
+16. A program that imports the package can be proved and released with no proofs of its own, whichever calls it makes.
 
 ## Other rules
 - A printed table's later bases are worked out exactly, each from the worked-out base before it. The printed ones only catch typing mistakes, and may miss by the allowance in either direction, but no more.

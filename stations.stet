@@ -19,8 +19,14 @@ fn list_stations(
     station.combines(visits_to(station.name, observations), fractions(gravities), values, places)
   }
 
-  visits_by_name(observations)
-    .map((name, visits) => combine_visits(name, visits, gravities, values, places))
+  // With `Map.map` in place of this loop, a caller's release would have to meet the requirements of
+  // `combine_visits` for any Map at all, and would fail.
+  var stations = List<SurveyStation>()
+  for name, visits in visits_by_name(observations) {
+    stations.push(combine_visits(name, visits, gravities, values, places))
+  }
+
+  stations
 }
 
 // Finds the positions of each station's observations. A Map keeps its names in the order that they

@@ -1,7 +1,7 @@
 # Notes
 
 ## Open questions about the spec
-- Is a station's gravity the median of its visits' exact gravities, or of its rounded entries? It's of the exact ones, since SPEC.md says never to round a rounded value. With an even number of visits, that can differ in the last place from what a crew gets by hand. Visits at exactly 120.0006 and 120.0016 have the entries 120.001 and 120.002, and the station is listed at 120.001, where halfway between those entries would round to 120.002.
+None.
 
 ## Rules that must always hold
 1. However a calibration was made, a reading on a boundary gets the same value from either neighboring interval. `Calibration.new` rejects a table where they disagree, and the error names the boundary.
@@ -30,6 +30,7 @@
 - Observations may share a time, since field books often give only the minute. Two control visits in a row that share one each keep their own offset, but a stretch that takes no time can't have an observation between them.
 - A station that's visited more than once gets an entry for each visit. A survey also lists it once, in the order of first visits, and counts its visits in every stretch. A loop has no such list.
 - Station names are compared exactly, so a loop from "Base" to "base" isn't closed, and "base" isn't the known station "Base".
+- One known station is enough, and a stretch has no longest time. A line that's entered twice is two visits. A station isn't marked for its stretches' misclosures.
 - A known station that's listed twice is refused, even with the same gravity, and even if it's never visited. The error names the one whose second listing comes first, which is B in A, B, B, A.
 - A known station that's never visited changes nothing, and isn't among a survey's stations.
 - A season of 200,000 observations against 20,000 known stations takes a few seconds at most, whether its stretches are short or long, and whether it visits a few stations or all different ones.

@@ -162,6 +162,10 @@ reading.
 **The median doesn't guard against a misread control visit.** That moves the other stations' entries in
 the stretches on both sides of it, so a station can be wrong and still have a spread of zero.
 
+**Check the dates, and look for repeated lines.** A stretch has no longest time, so a date that's typed
+too late at the last control visit thins out the drift, and changes gravities but no misclosure. A line
+that's entered twice counts as two visits, so a repeated misreading can spoil the median.
+
 The median is taken of the exact gravities, and then rounded once, half to even. With an even number
 of visits, its last place can differ by one from what the rounded entries would give. Visits at exactly
 120.0006 and 120.0016 have the entries 120.001 and 120.002, and the station is listed at 120.001.

@@ -322,3 +322,20 @@ test "the first stretch that takes no time is named, once every reading is in th
   observations[5].reading = 1000.5
   expect reduce_survey(unit_meter(), network(), observations, 3) fails :outside_table(5, "A", _)
 }
+
+test "a misspelled known station is refused, and doesn't lose a control visit" {
+  var observations = [
+    seen("A", 8h, 10),
+    seen("X", 9h, 30.2),
+    seen("A", 10h, 10.4),
+    seen("A", 12h, 10),
+  ]
+  survey = reduce_survey(unit_meter(), network()[..1], observations, 3)
+  expect gravities(survey)[1] == "120.000"
+  expect stretches(survey) == ["0 to 2: 0.400", "2 to 3: -0.400"]
+
+  typed = each("a", "A ", " a")
+  observations[2].station = typed
+  expect refusal(network()[..1], observations)
+    == "observation 3, at \"{typed}\", isn't at a known station, but resembles the known \"A\""
+}

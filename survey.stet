@@ -85,6 +85,15 @@ pub fn reduce_survey(
     result.has_stations(calibration, known, observations, places)
   }
 
+  // No control visit is lost to a slip of case or a stray space.
+  claim if succeeds {
+    every observation in observations {
+      every station in known {
+        if resembles(observation.station, station.name) { is_control(known, observation) }
+      }
+    }
+  }
+
   visits = control_visits(calibration, known, observations)
   gravities = List.filled_by(
     observations.size,
@@ -392,6 +401,11 @@ pub spec fn known_gravity(known: [KnownStation], name: Str) -> Gravity? {
 
 pub spec fn is_control(known: [KnownStation], observation: SurveyObservation) -> Bool {
   known_gravity(known, observation.station) is not none
+}
+
+// Whether two names are equal, apart from the case of A to Z and ASCII whitespace at their ends.
+spec fn resembles(one: Str, other: Str) -> Bool {
+  one.trim().lower_ascii() == other.trim().lower_ascii()
 }
 
 // Whether `from` is a control visit, and `to` is the next one.

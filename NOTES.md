@@ -20,6 +20,7 @@ None.
 14. A station's gravity is never below the lowest of its entries, or above the highest.
 15. A known station that's visited is listed at its known gravity, rounded to the places asked for, with a spread of zero.
 16. A program that imports the package can be proved and released with no proofs of its own, whichever calls it makes.
+17. In an accepted survey, every observation whose name resembles a known station's is a control visit.
 
 ## Other rules
 - A printed table's later bases are worked out exactly, each from the worked-out base before it. The printed ones only catch typing mistakes, and may miss by the allowance in either direction, but no more.
@@ -29,10 +30,10 @@ None.
 - A loop ends at the station where it began.
 - Observations may share a time, since field books often give only the minute. Two control visits in a row that share one each keep their own offset, but a stretch that takes no time can't have an observation between them.
 - A station that's visited more than once gets an entry for each visit. A survey also lists it once, in the order of first visits, and counts its visits in every stretch. A loop has no such list.
-- Station names are compared exactly, so a loop from "Base" to "base" isn't closed, and "base" isn't the known station "Base".
+- Station names are compared exactly, so a loop from "Base" to "base" isn't closed. A survey that starts or ends at "base", where only "Base" is known, is refused for that end, and not for the resemblance.
 - One known station is enough, and a stretch has no longest time. A line that's entered twice is two visits. A station isn't marked for its stretches' misclosures.
 - A known station that's listed twice is refused, even with the same gravity, and even if it's never visited. The error names the one whose second listing comes first, which is B in A, B, B, A.
-- A known station that's never visited changes nothing, and isn't among a survey's stations.
+- A known station that's never visited isn't among a survey's stations. It changes nothing, unless an observation is refused for resembling it.
 - A season of 200,000 observations against 20,000 known stations takes a few seconds at most, whether its stretches are short or long, and whether it visits a few stations or all different ones.
 - An error's text counts observations from 1, and its `index` counts them from 0. A stretch's `from` and `to` count from 0 too.
 - A table with several wrong boundaries is rejected for the lowest. Its factors and order are checked first.

@@ -152,6 +152,13 @@ their known gravities, and it may cancel out of the survey's misclosure. A misty
 in a stretch that joins its station to a different one. In a survey that visits just one known
 station, as above, it shifts every gravity alike and goes unseen.
 
+**A misspelled known station is refused,** if its name isn't known but *resembles* one that is. Two
+names resemble each other if they're equal once the letters A to Z are put in one case, and spaces,
+tabs, line feeds, carriage returns and form feeds are taken off both ends. So "base" and "Base " both
+resemble "Base". Nothing else counts: "Bsae" for "Base", "B1" for "B 1" or "ås" for "Ås" is taken as a
+new station, and its control visit is lost. Otherwise names are compared exactly. Known stations may
+resemble each other, and so may stations that aren't known.
+
 **`stations` has one gravity for each station** that was visited, in the order of first visits. It's the
 median of all its visits, in whichever stretches they fall: the middle one by size, or halfway between
 the middle two. So with three visits or more, one misread dial at that station doesn't spoil it, as
@@ -177,7 +184,7 @@ of visits, its last place can differ by one from what the rounded entries would 
 | `Calibration.from_printed(rows, end, allowance)` | Works out a printed table's later bases, and checks the printed ones against them. | First `TableError`, for the first three reasons above. Then `BaseError`, at the lowest wrong boundary: `:beyond_allowance`, or else `:does_not_fit` if the worked-out base needs more than nine digits on either side of the point |
 | `calibration.convert(reading, places)` | Converts one reading, to between 0 and 18 decimal places. With 18, the value is exact. | `OutsideTable`, if the reading is below the first start or above `end` |
 | `reduce_loop(calibration, observations, drift, places)` | Returns a `Ledger`, with a value and a difference for each observation, the `misclosure`, and the `raw_misclosure` before drift. | `LoopError`: fewer than two observations, a last station that isn't the first, time that runs backward, a reading outside the table, or `:from_closure` on a loop that takes no time |
-| `reduce_survey(calibration, known, observations, places)` | Returns a `Survey`, with a gravity (as `value`) and a difference for each observation, the `stretches`, the `misclosure`, and the `stations`, each with its `name`, `visits`, `gravity` and `spread`. | `SurveyError`: a known station that's listed twice, fewer than two observations, a first or else a last observation that isn't at a known station, time that runs backward, a reading outside the table, or a stretch that takes no time and has an observation between its control visits |
+| `reduce_survey(calibration, known, observations, places)` | Returns a `Survey`, with a gravity (as `value`) and a difference for each observation, the `stretches`, the `misclosure`, and the `stations`, each with its `name`, `visits`, `gravity` and `spread`. | `SurveyError`: a known station that's listed twice, fewer than two observations, a first or else a last observation that isn't at a known station, time that runs backward, a reading outside the table, a stretch that takes no time and has an observation between its control visits, or an observation whose name isn't known but resembles a known station's |
 
 | A loop's drift | What's subtracted from each value |
 |-|-|
@@ -232,7 +239,10 @@ gives 0.5000000005, and neither call accepts that table.
 **Surveys**
 - A survey is refused exactly when one of its reasons under "The calls" applies. The error gives the
   first that does, and names the first observation or stretch with that fault, or the station whose
-  second listing comes first.
+  second listing comes first. For a misspelling, it also names the first-listed known station that the
+  name resembles, visited or not.
+- In an accepted survey, every observation whose name resembles a known station's is a control visit.
+  Which names resemble each other is decided by Stet's own `trim` and `lower_ascii`.
 - There's an entry for each observation, in order, and a stretch from each control visit to the next.
 - An entry's gravity is the exact corrected value less the exact offset, rounded once, half to even.
 - A control visit comes out at its station's known gravity, rounded to the places asked for.
@@ -267,8 +277,7 @@ keeps its own claims, and that memory doesn't run out. They're about what the ca
 a `Survey` or a `Milligals` is plain data, which a caller can build or change.
 
 They take the field book as it's given. A known station's zero spread and a `:from_closure` loop's zero
-misclosure hold even if a reading is wrong. Names are compared exactly, so a visit to "base" is a new
-station, and isn't a control visit to "Base".
+misclosure hold even if a reading is wrong.
 
 ## What's checked at run time
 The package's own code has no check that can panic. But a `Counter`, `Base`, `Factor`, `Allowance`,
@@ -278,6 +287,7 @@ return none instead.
 
 ## What's only tested
 - The text of each error, and of the numbers in it.
+- That names resemble each other in just the ways that this page lists.
 - That the ranges are as wide as this page says, and which spellings of a number are accepted.
 - That the allowances suggested above are enough, on drawn tables of 70 rows and their excerpts.
 - That a season of 200,000 observations against 20,000 known stations takes under three seconds, with

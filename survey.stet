@@ -34,6 +34,7 @@ pub type SurveyError =
   | time_runs_back(index: Size, station: Text)
   | outside_table(index: Size, station: Text, cause: OutsideTable)
   | no_time_elapsed(from: Size, from_station: Text, to: Size, to_station: Text)
+  | resembles_known(index: Size, station: Text, known: Text)
 
 SurveyError is Shown {
   fn text(self) -> Text {
@@ -49,6 +50,9 @@ SurveyError is Shown {
         "the stretch from observation {from + 1}, at {from_station}, "
           + "to observation {to + 1}, at {to_station}, "
           + "takes no time, but has an observation between them"
+      :resembles_known(index, station, known) =>
+        "observation {index + 1}, at \"{station}\", isn't at a known station, "
+          + "but resembles the known \"{known}\""
     }
   }
 }
@@ -169,6 +173,7 @@ fn control_visits(
     visits.push(ControlVisit { index, time: observation.time, gravity, offset })
   }
 
+  check_spellings(known, gravities, observations)
   visits
 }
 
@@ -217,6 +222,48 @@ fn check_survey(
     }
   }
 }
+
+// A misspelled known station would be taken as a new one, and its control visit would be lost.
+fn check_spellings(
+  known: [KnownStation],
+  gravities: Map<Text, Gravity>,
+  observations: [SurveyObservation],
+) fails SurveyError {
+  proved require every observation in observations {
+    gravities.has(observation.station) == is_control(known, observation)
+  }
+
+  claim succeeds == none_is_misspelled(known, observations, observations.size)
+  claim if fails SurveyError(error) { error.is_first_misspelling(known, observations) }
+
+  spellings = spellings_by_plain_name(known)
+  for at, observation in observations {
+    invariant none_is_misspelled(known, observations, at)
+
+    if gravities.has(observation.station) { continue }
+    if spellings.get(plain_name(observation.station)) is some(spelling) {
+      fail :resembles_known(at, observation.station, spelling)
+    }
+  }
+}
+
+// Where several known stations resemble each other, it has the name of the one that's listed first.
+fn spellings_by_plain_name(known: [KnownStation]) -> Map<Text, Text> {
+  claim every plain: Text { result.get(plain) == first_spelling(known, plain) }
+
+  var spellings = Map<Text, Text>()
+  for at, station in known {
+    invariant every plain: Text { spellings.get(plain) == first_spelling(known[..at], plain) }
+
+    plain = plain_name(station.name)
+    if not spellings.has(plain) { spellings[plain] = station.name }
+  }
+
+  spellings
+}
+
+// Names resemble each other if this makes them equal.
+fn plain_name(name: Str) -> Text { name.trim().lower_ascii() }
 
 // `known` is only here for the claims.
 fn gravity_at(
@@ -295,6 +342,7 @@ pub spec fn can_reduce_survey(
     and times_rise(observations, observations.size)
     and readings_are_covered(calibration, observations, observations.size)
     and stretches_take_time(known, observations, observations.size)
+    and none_is_misspelled(known, observations, observations.size)
 }
 
 // Whether no name is listed twice among the first `count` known stations.
@@ -341,6 +389,18 @@ spec fn stretches_take_time(
   }
 }
 
+// Whether each of the first `count` observations is at a known station, or else resembles none.
+spec fn none_is_misspelled(
+  known: [KnownStation],
+  observations: [SurveyObservation],
+  count: Int,
+) -> Bool {
+  every i in 0..count {
+    is_control(known, observations[i])
+      or every station in known { not resembles(observations[i].station, station.name) }
+  }
+}
+
 // Whether this is the first thing that's wrong with a survey, in the order of the cases, and names
 // the first station, observation or stretch that has that fault.
 pub spec fn SurveyError.is_first_fault(
@@ -378,13 +438,38 @@ pub spec fn SurveyError.is_first_fault(
       and readings_are_covered(calibration, observations, index)
   }
 
-  self is :no_time_elapsed(from, from_station, to, to_station)
-    and is_stretch(known, observations, from, to)
-    and from + 1 < to
-    and observations[from].time == observations[to].time
-    and from_station == observations[from].station
-    and to_station == observations[to].station
-    and stretches_take_time(known, observations, to)
+  if not stretches_take_time(known, observations, size) {
+    return self is :no_time_elapsed(from, from_station, to, to_station)
+      and is_stretch(known, observations, from, to)
+      and from + 1 < to
+      and observations[from].time == observations[to].time
+      and from_station == observations[from].station
+      and to_station == observations[to].station
+      and stretches_take_time(known, observations, to)
+  }
+
+  @is_first_misspelling(known, observations)
+}
+
+// Whether this names the first misspelled observation, and the first known station that it
+// resembles.
+spec fn SurveyError.is_first_misspelling(
+  self,
+  known: [KnownStation],
+  observations: [SurveyObservation],
+) -> Bool {
+  self is :resembles_known(index, station, spelling)
+    and index < observations.size
+    and station == observations[index].station
+    and not is_control(known, observations[index])
+    and none_is_misspelled(known, observations, index)
+    and known.find_where(other => resembles(station, other.name)) is some(listed)
+    and spelling == known[listed].name
+}
+
+spec fn first_spelling(known: [KnownStation], plain: Str) -> Text? {
+  at = try known.find_where(station => station.name.trim().lower_ascii() == plain)
+  known[at].name
 }
 
 // Whether this is the name of the first entry that repeats an earlier one's.

@@ -70,4 +70,7 @@ test "a survey's error counts its observations from 1, and gives whole station n
   expect "{SurveyError.no_time_elapsed(index, station, later, other)}".starts_with(
     "the stretch from {named}, to observation {later + 1}, at {other}, "
   )
+  expect "{SurveyError.resembles_known(index, station, other)}"
+    == "observation {index + 1}, at \"{station}\", isn't at a known station, "
+      + "but resembles the known \"{other}\""
 }

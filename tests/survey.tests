@@ -129,10 +129,10 @@ test "two control visits may share a time, unless an observation is between them
   )
 }
 
-test "a known station that's never visited changes nothing" (gravity: Gravity) {
+test "a known station that's never visited or resembled changes nothing" (gravity: Gravity) {
   observations = [seen("A", 8h, 10), seen("X", 9h, 30), seen("B", 11h, 60.1)]
   var known = network()
-  known.insert(each(0..=3), KnownStation { name: "x", gravity })
+  known.insert(each(0..=3), KnownStation { name: "Z", gravity })
   expect reduce_survey(unit_meter(), known, observations, 3)
     == reduce_survey(unit_meter(), network()[..2], observations, 3)
 }
@@ -338,4 +338,72 @@ test "a misspelled known station is refused, and doesn't lose a control visit" {
   observations[2].station = typed
   expect refusal(network()[..1], observations)
     == "observation 3, at \"{typed}\", isn't at a known station, but resembles the known \"A\""
+}
+
+test "the first misspelled observation is named, whether or not its station is visited" {
+  observations = [seen("A", 8h, 10), seen("b", 9h, 60), seen("a", 10h, 10), seen("A", 11h, 10)]
+  expect reduce_survey(unit_meter(), network()[..2], observations, 3) fails :resembles_known(
+    1,
+    "b",
+    "B",
+  )
+}
+
+test "known stations may resemble each other, and a misspelling names the first listed" {
+  known = [KnownStation { name: "Base", gravity: 100 }, KnownStation { name: "base", gravity: 150 }]
+  var observations = [seen("Base", 8h, 10), seen("base", 9h, 60.02), seen("Base", 10h, 10)]
+  survey = reduce_survey(unit_meter(), known, observations, 3)
+  expect gravities(survey) == ["100.000", "150.000", "100.000"]
+  expect stretches(survey) == ["0 to 1: 0.020", "1 to 2: -0.020"]
+
+  observations[1].station = "base "
+  expect reduce_survey(unit_meter(), known, observations, 3) fails :resembles_known(
+    1,
+    "base ",
+    "Base",
+  )
+}
+
+test "inner spaces and the case of other letters make a different station" {
+  known = [KnownStation { name: "B 1", gravity: 100 }, KnownStation { name: "Ås", gravity: 150 }]
+  observations = [
+    seen("B 1", 8h, 10),
+    seen("x", 8h + 10m, 20),
+    seen("X", 8h + 20m, 30),
+    seen("B1", 8h + 30m, 40),
+    seen("ås", 8h + 40m, 50),
+    seen("B 1", 9h, 10),
+  ]
+  expect stations(reduce_survey(unit_meter(), known, observations, 3)) == [
+    "B 1, 2, 100.000, 0.000",
+    "x, 1, 110.000, 0.000",
+    "X, 1, 120.000, 0.000",
+    "B1, 1, 130.000, 0.000",
+    "ås, 1, 140.000, 0.000",
+  ]
+}
+
+test "just five characters are ignored at the ends of a name" {
+  code = each(0..=255)
+  stray = "{Char(u8(code))}"
+  typed = each("{stray}A", "A{stray}{stray}")
+  observations = [seen("A", 8h, 10), seen(typed, 9h, 10), seen("A", 10h, 10)]
+  expect (refusal(network(), observations) != "accepted") == [9, 10, 12, 13, 32].has(code)
+}
+
+test "a misspelling is the last reason to refuse a survey" {
+  known = network()[..1]
+  expect reduce_survey(
+    unit_meter(),
+    known,
+    [seen("a", 8h, 10), seen("A", 9h, 10)],
+    3,
+  ) fails :end_not_known(0, "a")
+
+  start = [seen("A", 8h, 10), seen("a", 9h, 10)]
+  outside = start[..] + [seen("X", 10h, 2000), seen("A", 11h, 10)]
+  expect reduce_survey(unit_meter(), known, outside, 3) fails :outside_table(2, "X", _)
+
+  timeless = start[..] + [seen("A", 11h, 10), seen("X", 11h, 20), seen("A", 11h, 10)]
+  expect reduce_survey(unit_meter(), known, timeless, 3) fails :no_time_elapsed(2, "A", 4, "A")
 }

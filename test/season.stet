@@ -54,6 +54,24 @@ fn timed_survey(
   survey
 }
 
+// Every name before the misspelled one is different, and has to be looked up.
+fn check_late_misspelling(calibration: Calibration, known: [KnownStation]) {
+  var observations = season(observation_count)
+  at = observation_count - 2
+  observations[at].station = "benchmark 19999 "
+  started = Clock.monotonic()
+  _ = gravimeter.reduce_survey(calibration, known, observations, 3) catch e {
+    if Clock.monotonic() - started > time_limit { panic("the refusal took too long") }
+    if e != :resembles_known(at, "benchmark 19999 ", "Benchmark 19999") {
+      panic("the refusal is wrong")
+    }
+
+    return
+  }
+
+  panic("the misspelling was accepted")
+}
+
 fn main() {
   calibration = Calibration.new([Interval { start: 0, base: 0, factor: 1 }], 1_000_000)
   known =
@@ -100,4 +118,6 @@ fn main() {
       if station.spread.units != (visits - 1) * 1000 { panic("a spread is wrong") }
     }
   }
+
+  check_late_misspelling(calibration, known)
 }

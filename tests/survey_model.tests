@@ -52,7 +52,24 @@ fn Season.fault(self) -> SurveyError? {
     }
   }
 
+  for at, visit in @seen {
+    if @known_gravity(at) is not none { continue }
+    for station in @known {
+      if folded(station.name) == folded(visit.station) {
+        return :resembles_known(at, visit.station, station.name)
+      }
+    }
+  }
+
   none
+}
+
+// A name's bytes, with a to z as capitals, and with no blanks at its ends.
+fn folded(name: Str) -> List<u8> {
+  blanks: List<u8> = [9, 10, 12, 13, 32]
+  first = name.bytes.find_where(byte => not blanks.has(byte)) else return []
+  last = name.bytes.find_last_where(byte => not blanks.has(byte)) else return []
+  name.bytes[first..last + 1].map(byte => if byte is 'a'..='z' { byte - 32 } else { byte })
 }
 
 // For a control visit, both are that visit.
@@ -264,6 +281,33 @@ test "surveys with any faults get the model's error" (extra: Place, drawn: [(Pla
     SurveyObservation { station: place.name, time, reading: Counter(reading) }
   })
 
+  row = Interval { start: 1, base: 0, factor: 1 }
+  expect matches_model(Season { row, end: 4, known, seen }, 3)
+}
+
+// Each pair after the letters is 32 apart too, as a capital and its small letter are.
+const name_parts: List<Text> = ["", "a", "A", "z", "Z", "@", "`", "[", "\{", "å", "Å", "a z", "az"]
+const name_ends: List<Text> = ["", "", " ", "\t\r\n\u{c}", "\u{b}", "\u{a0}"]
+
+type Part = Int where 0 <= it < name_parts.size
+type Spelling { before: Few, part: Part, after: Few }
+
+fn Spelling.name(self) -> Text { name_ends[@before] + name_parts[@part] + name_ends[@after] }
+
+// Times may be shared, so a misspelling can come with a stretch that takes no time.
+test "surveys with names that nearly match get the model's answer" (
+  listed: [Spelling; 3],
+  drawn: [(Spelling, Bool); 3],
+) {
+  known = listed.map(spelling => KnownStation { name: spelling.name(), gravity: 100 })
+  control = SurveyObservation { station: known[2].name, time: Moment.epoch(), reading: 1 }
+  var seen: List<SurveyObservation> = [control], time = control.time
+  for (spelling, is_later) in drawn {
+    if is_later { time += 1h }
+    seen.push(SurveyObservation { station: spelling.name(), time, reading: 2 })
+  }
+
+  seen.push(SurveyObservation { ..control, time })
   row = Interval { start: 1, base: 0, factor: 1 }
   expect matches_model(Season { row, end: 4, known, seen }, 3)
 }

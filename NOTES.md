@@ -21,10 +21,12 @@ None.
 15. A known station that's visited is listed at its known gravity, rounded to the places asked for, with a spread of zero.
 16. A program that imports the package can be proved and released with no proofs of its own, whichever calls it makes.
 17. In an accepted survey, every observation whose name resembles a known station's is a control visit.
+18. A table that's accepted with an end value converts its end to within the allowance of that value, before rounding, and converts every reading as it would without one.
 
 ## Other rules
 - A printed table's later bases are worked out exactly, each from the worked-out base before it. The printed ones only catch typing mistakes, and may miss by the allowance in either direction, but no more.
 - A base has nine digits on each side of the point. A printed table is rejected if a worked-out base needs more. Where the same boundary also misses the allowance, the error is the one about the allowance.
+- A printed table's end value is checked last, against the exact value at the end, which needn't fit a base. A miss gets the same error and text as a printed base's, with the end as the boundary.
 - A factor that isn't positive is rejected.
 - A loop has three drift settings, all linear in time: no drift, a known rate, and a rate taken from the loop's own closure. The closure's rate comes from the first and last observations, and ignores any visit to that station in between.
 - A loop ends at the station where it began.

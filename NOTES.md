@@ -10,7 +10,7 @@ None.
 4. A loop that returns to its starting reading with no drift closes to exactly zero.
 5. The station differences along a loop add up to exactly the difference of its end values.
 6. In an accepted printed table, every base that's used is within the allowance of the printed one. The first base, the starts, the factors and the end are as they were given.
-7. With an allowance of zero, `Calibration.from_printed` accepts exactly the tables that `Calibration.new` does, and they give the same values.
+7. With an allowance of zero and no end value, `Calibration.from_printed` accepts exactly the tables that `Calibration.new` does, and they give the same values.
 8. In a survey, a gravity is the exact corrected value less the exact offset, rounded once, half to even. A misclosure is the later offset, rounded once, less the earlier offset, rounded once.
 9. A control visit always comes out at its station's known gravity, rounded to the places asked for.
 10. A stretch stands alone: reduced by itself, it gets the same gravities and the same misclosure as in the whole survey.

@@ -34,7 +34,8 @@ demo/main.stet is a longer example, which `stet run demo/main.stet` builds and r
 
 ## A table as it's printed
 Makers round each base that they print, so it misses the interval below by a little, and
-`Calibration.new` rejects the table. Give it to `Calibration.from_printed`, with an allowance in mGal:
+`Calibration.new` rejects the table. Give it to `Calibration.from_printed`, with an allowance in mGal
+and the value that's printed for the table's end:
 
 ```stet
 import survey/gravimeter { Calibration, Interval }
@@ -45,7 +46,7 @@ fn main() {
     Interval { start: 2100, base: 2149.24, factor: 1.02331 },
     Interval { start: 2200, base: 2251.58, factor: 1.02318 },
   ]
-  calibration = Calibration.from_printed(printed, 2300, 0.005)
+  calibration = Calibration.from_printed(printed, 2300, 0.005, end_value: 2353.89)
   Console.print("{calibration.intervals[1].base}")  // 2149.245000000
   Console.print("{calibration.convert(2300, 3)}")  // 2353.894
 }
@@ -56,6 +57,11 @@ exactly, as the worked-out base before it plus that interval's width times its f
 one only catches typing mistakes: if it's further from the worked-out one than the allowance, the
 table is rejected. The result is an ordinary calibration, whose `intervals` have the worked-out bases.
 
+**Give the `end_value`,** since nothing else catches a mistyped end or last factor. It has a base's range,
+and is checked last: if it's further than the allowance from the exact value at the end, the table is
+rejected, with the end as the boundary. It changes no value. If it's left out or is none, the end isn't
+checked, so deal with a none from `read_base` before you pass its result on.
+
 Choose the smallest allowance that the maker's rounding needs, since a mistake within it goes unseen:
 
 | With bases printed to 0.01 mGal | Allowance |
@@ -65,7 +71,7 @@ Choose the smallest allowance that the maker's rounding needs, since a mistake w
 
 Those suppose that the maker worked out the bases from the factors as they're printed. An error names
 the boundary where a mistake first shows, and the mistake may be in a start, a factor or the first
-base below it. No boundary checks the last row's factor.
+base below it.
 
 ## A survey
 A loop gives values on the meter's scale. To get gravity, tie the observations to known stations:
@@ -87,7 +93,7 @@ fn main() {
     Interval { start: 2100, base: 2149.24, factor: 1.02331 },
     Interval { start: 2200, base: 2251.58, factor: 1.02318 },
   ]
-  calibration = Calibration.from_printed(printed, 2300, 0.005)
+  calibration = Calibration.from_printed(printed, 2300, 0.005, end_value: 2353.89)
   known = [KnownStation { name: "Base", gravity: 979_812.345 }]
   observations = [
     seen("Base", "08:00", 2090, 0.02),
@@ -181,7 +187,7 @@ of visits, its last place can differ by one from what the rounded entries would 
 | Call | What it does | Fails with |
 |-|-|-|
 | `Calibration.new(intervals, end)` | Checks a table. In each interval, a value is `base + (reading - start) × factor`. | `TableError`: no intervals, a factor that isn't positive, starts that don't rise to `end`, or a boundary where two intervals disagree |
-| `Calibration.from_printed(rows, end, allowance)` | Works out a printed table's later bases, and checks the printed ones against them. | First `TableError`, for the first three reasons above. Then `BaseError`, at the lowest wrong boundary: `:beyond_allowance`, or else `:does_not_fit` if the worked-out base needs more than nine digits on either side of the point |
+| `Calibration.from_printed(rows, end, allowance, end_value)` | Works out a printed table's later bases, and checks the printed ones against them. Then it checks `end_value`, which is optional. | First `TableError`, for the first three reasons above. Then `BaseError`, at the lowest wrong boundary: `:beyond_allowance`, or else `:does_not_fit` if the worked-out base needs more than nine digits on either side of the point. Last, `:beyond_allowance` at `end`, for the end value |
 | `calibration.convert(reading, places)` | Converts one reading, to between 0 and 18 decimal places. With 18, the value is exact. | `OutsideTable`, if the reading is below the first start or above `end` |
 | `reduce_loop(calibration, observations, drift, places)` | Returns a `Ledger`, with a value and a difference for each observation, the `misclosure`, and the `raw_misclosure` before drift. | `LoopError`: fewer than two observations, a last station that isn't the first, time that runs backward, a reading outside the table, or `:from_closure` on a loop that takes no time |
 | `reduce_survey(calibration, known, observations, places)` | Returns a `Survey`, with a gravity (as `value`) and a difference for each observation, the `stretches`, the `misclosure`, and the `stations`, each with its `name`, `visits`, `gravity` and `spread`. | `SurveyError`: a known station that's listed twice, fewer than two observations, a first or else a last observation that isn't at a known station, time that runs backward, a reading outside the table, a stretch that takes no time and has an observation between its control visits, or an observation whose name isn't known but resembles a known station's |
@@ -210,13 +216,15 @@ gives 0.5000000005, and neither call accepts that table.
 - `Calibration.new` accepts a table exactly when it has an interval, its factors are positive, its
   starts rise to its end, and its intervals agree at every boundary.
 - `Calibration.from_printed` accepts a table exactly when it has an interval, its factors are positive,
-  its starts rise to its end, and each worked-out base fits and is within the allowance of the printed
-  one. It uses exactly the worked-out bases. The first base, the starts, the factors and the end are
-  as given.
-- With an allowance of zero, the two calls accept the same tables, and make equal calibrations.
+  its starts rise to its end, each worked-out base fits and is within the allowance of the printed
+  one, and any end value is within the allowance of the exact value at the end. It uses exactly the
+  worked-out bases. The first base, the starts, the factors and the end are as given.
+- With an allowance of zero and no end value, the two calls accept the same tables, and make equal
+  calibrations.
 - An error holds the first wrong factor or start, or else the lowest wrong boundary. With a boundary,
   `new` gives the exact value from each side. `from_printed` gives the exact worked-out base, and the
-  printed one too if they're further apart than the allowance.
+  printed one too if they're further apart than the allowance. It names the end, with the exact value
+  there and the end value, only if nothing else is wrong.
 
 **Readings,** with a calibration from either call
 - Every reading in the table is converted. One outside it is refused, with an error that holds the

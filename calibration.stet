@@ -58,7 +58,8 @@ TableError is Shown {
   }
 }
 
-// What's wrong with a base of a printed table. `worked_out` is exact.
+// What's wrong with a base of a printed table, or with its end value, whose boundary is the table's
+// end. `worked_out` is exact.
 pub type BaseError =
   | beyond_allowance(boundary: Counter, worked_out: Milligals, printed: Base)
   | does_not_fit(boundary: Counter, worked_out: Milligals)
@@ -104,14 +105,20 @@ pub fn Calibration.new(intervals: [Interval], end: Counter) -> Calibration fails
 
 // Takes a table as its maker printed it, with rounded bases. Each base after the first is worked
 // out exactly, and the printed one only has to be within `allowance` of that. It names the lowest
-// boundary that's wrong, if the factors and the order are right.
-pub fn Calibration.from_printed(rows: [Interval], end: Counter, allowance: Allowance) -> Calibration
-    fails TableError | BaseError {
+// boundary that's wrong, if the factors and the order are right. `end_value` is what the maker
+// printed for `end`. It's checked last, and nothing else catches a mistyped end or last factor.
+pub fn Calibration.from_printed(
+  rows: [Interval],
+  end: Counter,
+  allowance: Allowance,
+  end_value: Base? = none,
+) -> Calibration fails TableError | BaseError {
   // The rules in proved.stet need to know that this call returns.
   claim never panics
   claim terminates
 
-  claim succeeds == is_acceptable(rows, end, allowance)
+  claim succeeds
+    == (is_acceptable(rows, end, allowance) and end_passes(rows, end, allowance, end_value))
   claim if succeeds { result.intervals.size == rows.size and result.end == end }
   claim if succeeds {
     every i, interval in result.intervals { interval.is_worked_out_from(rows, i) }
@@ -121,7 +128,13 @@ pub fn Calibration.from_printed(rows: [Interval], end: Counter, allowance: Allow
     error is not :boundary_mismatch(_) and error.is_first_fault(rows, end)
   }
 
-  claim if fails BaseError(error) { error.is_first_fault(rows, end, allowance) }
+  claim if fails BaseError(error) {
+    if is_acceptable(rows, end, allowance) {
+      error.describes_end(rows, end, end_value)
+    } else {
+      error.is_first_fault(rows, end, allowance)
+    }
+  }
 
   check_rows(rows, end)
   var intervals = copy rows
@@ -132,6 +145,10 @@ pub fn Calibration.from_printed(rows: [Interval], end: Counter, allowance: Allow
     invariant bases_pass(rows, allowance, at)
 
     intervals[at].base = work_out_base(intervals[at - 1], rows[at], allowance)
+  }
+
+  if end_value is some(printed) {
+    check_printed(end, intervals[rows.size - 1].exact_at(end), printed, allowance)
   }
 
   Calibration { intervals, end }
@@ -194,17 +211,24 @@ fn work_out_base(below: Interval, row: Interval, allowance: Allowance) -> Base f
   require below.factor > 0, below.start <= row.start
 
   exact = below.exact_at(row.start)
-  worked_out = Milligals { units: exact, places: milligals.exact_places }
-  miss = exact - i128(row.base.units) * 1_000_000_000
-  if max(miss, -miss) > i128(allowance.units) * 1_000_000_000 {
-    fail :beyond_allowance(row.start, worked_out, row.base)
-  }
+  check_printed(row.start, exact, row.base, allowance)
 
+  worked_out = Milligals { units: exact, places: milligals.exact_places }
   if exact % 1_000_000_000 != 0 { fail :does_not_fit(row.start, worked_out) }
 
   // It's within the allowance of a base, so an Int holds it.
   Base.of(BaseNumber.units(Int(exact / 1_000_000_000)))
     else fail :does_not_fit(row.start, worked_out)
+}
+
+// Checks what's printed for a boundary against the exact value there.
+fn check_printed(boundary: Counter, exact: ExactValue, printed: Base, allowance: Allowance)
+    fails BaseError {
+  miss = exact - i128(printed.units) * 1_000_000_000
+  if max(miss, -miss) > i128(allowance.units) * 1_000_000_000 {
+    worked_out = Milligals { units: exact, places: milligals.exact_places }
+    fail :beyond_allowance(boundary, worked_out, printed)
+  }
 }
 
 // Returns the value that this interval gives to a reading, in exact units.
@@ -319,6 +343,23 @@ spec fn bases_pass(rows: [Interval], allowance: Allowance, count: Int) -> Bool {
   }
 }
 
+// Whether the end value, if there is one, is near enough to the worked-out one.
+pub spec fn end_passes(
+  rows: [Interval],
+  end: Counter,
+  allowance: Allowance,
+  end_value: Base?,
+) -> Bool {
+  printed = end_value else return true
+  is_within(worked_out_end(rows, end), printed, allowance)
+}
+
+// The value at a printed table's end, in exact units.
+spec fn worked_out_end(rows: [Interval], end: Counter) -> Int {
+  last = rows.last() else return 0
+  worked_out_base(rows, rows.size - 1) + (end.units - last.start.units) * last.factor.units
+}
+
 spec fn is_within(exact: Int, printed: Base, allowance: Allowance) -> Bool {
   (printed.units - allowance.units) * 1_000_000_000
     <= exact
@@ -355,6 +396,19 @@ spec fn BaseError.describes(self, row: Interval, exact: Int, allowance: Allowanc
       and worked_out.units == exact
       and worked_out.places == 18
   }
+}
+
+pub spec fn BaseError.describes_end(
+  self,
+  rows: [Interval],
+  end: Counter,
+  end_value: Base?,
+) -> Bool {
+  self is :beyond_allowance(boundary, worked_out, printed)
+    and boundary == end
+    and worked_out.units == worked_out_end(rows, end)
+    and worked_out.places == 18
+    and end_value == printed
 }
 
 pub spec fn OutsideTable.describes(self, calibration: Calibration, reading: Counter) -> Bool {

@@ -34,6 +34,8 @@ exact 2200
 row 2200 2251.58 1.02318
 printed 2300 0.004
 printed 2300 0.005
+printed 23000 0.005 2353.89
+printed 2300 0.005 2353.89
 convert 2300
 convert 2910.5
 seen Base 2026-06-01T08:00:00Z 2090 0.02
@@ -51,6 +53,7 @@ END
 diff - printed <<'END'
 refused: the intervals disagree at boundary 2100: the one below gives 2149.245 mGal, and the one above gives 2149.24 mGal
 refused: the base at boundary 2100 works out to 2149.245 mGal, and the printed 2149.24 mGal is further from that than the allowance
+refused: the base at boundary 23000 works out to 23533.72 mGal, and the printed 2353.89 mGal is further from that than the allowance
 2353.894
 refused: reading 2910.5 is outside the table, which covers 2000 to 2300
 refused: the loop starts at Base, but ends at Ridge

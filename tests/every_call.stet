@@ -33,6 +33,12 @@ fn FieldBook.follow(edit self, words: [Str]) {
       needed(gravimeter.read_counter(end)),
       needed(gravimeter.read_allowance(allowance)),
     )
+    ["printed", end, allowance, end_value] => @calibration = Calibration.from_printed(
+      @rows,
+      needed(gravimeter.read_counter(end)),
+      needed(gravimeter.read_allowance(allowance)),
+      needed(gravimeter.read_base(end_value)),
+    )
     ["known", name, gravity] =>
       @known.push(KnownStation { name, gravity: needed(gravimeter.read_gravity(gravity)) })
     ["seen", station, moment, reading, correction] => @seen.push(SurveyObservation {

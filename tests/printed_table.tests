@@ -11,8 +11,8 @@ fn printed() -> List<Interval> {
   [row(2000, 2046.90, 1.02345), row(2100, 2149.24, 1.02331), row(2200, 2251.58, 1.02318)]
 }
 
-fn refusal(rows: [Interval], end: Counter, allowance: Allowance) -> Text {
-  _ = Calibration.from_printed(rows, end, allowance) catch e { return "{e}" }
+fn refusal(rows: [Interval], end: Counter, allowance: Allowance, end_value: Base? = none) -> Text {
+  _ = Calibration.from_printed(rows, end, allowance, end_value) catch e { return "{e}" }
   "accepted"
 }
 
@@ -134,4 +134,66 @@ test "the largest numbers are compared and reported exactly" {
     )
   expect refusal([widest, row(1.000000001, 999_999_999.999999999, 1)], top, most)
     == unfit("1.000000001", "1999999999.999999998")
+}
+
+test "an end value within the allowance is accepted, and changes nothing" {
+  end_value: Base = each(2353.89, 2353.889, 2353.899)
+  calibration = Calibration.from_printed(printed(), 2300, 0.005, end_value)
+  expect "{calibration.convert(2300, 3)}" == "2353.894"
+  expect calibration == Calibration.from_printed(printed(), 2300, 0.005)
+}
+
+test "an end value may miss by the allowance in either direction, and no more" {
+  expect refusal(printed(), 2300, 0.005, 2353.888999999)
+    == beyond("2300", "2353.894", "2353.888999999")
+  expect refusal(printed(), 2300, 0.005, 2353.899000001)
+    == beyond("2300", "2353.894", "2353.899000001")
+}
+
+test "only an end value catches a mistyped last factor" {
+  var rows = printed()
+  rows[2].factor = 1.20318
+  expect refusal(rows, 2300, 0.005, 2353.89) == beyond("2300", "2371.894", "2353.89")
+  expect refusal(rows, 2300, 0.005) == "accepted"
+}
+
+test "only an end value catches a mistyped end" {
+  expect refusal(printed(), 23000, 0.005, 2353.89) == beyond("23000", "23533.72", "2353.89")
+  expect refusal(printed(), 23000, 0.005) == "accepted"
+}
+
+test "an end value can catch an earlier factor that the next base lets through" {
+  var rows = printed()
+  rows[1].factor = 1.02339
+  expect refusal(rows, 2300, 0.005, 2353.89) == beyond("2300", "2353.902", "2353.89")
+  expect refusal(rows, 2300, 0.005) == "accepted"
+}
+
+test "the end value is checked last" {
+  var rows = printed()
+  rows[2].factor = 1.20318
+  rows[1].base = 2149.42
+  expect refusal(rows, 2300, 0.005, 2353.89) == beyond("2100", "2149.245", "2149.42")
+  expect refusal([row(0, 0, 1.000000001), row(0.5, 0.5, 1)], 1, 0.01, 7)
+    == unfit("0.5", "0.5000000005")
+  expect refusal([], 2300, 0.005, 2353.89) == "the table has no intervals"
+}
+
+test "the exact value at the end may have more places than a base" {
+  rows = [row(0, 0, 1.000000001)]
+  calibration = Calibration.from_printed(rows, 0.5, 0.000000001, 0.5)
+  expect "{calibration.convert(0.5, 10)}" == "0.5000000005"
+  expect refusal(rows, 0.5, 0, 0.5) == beyond("0.5", "0.5000000005", "0.5")
+}
+
+test "the exact value at the end may be larger than a base" {
+  expect refusal([row(0, 999_999_999, 1)], 1, 0.001, 999_999_999.999) == "accepted"
+
+  widest = row(0, 999_999_999.999999999, 999_999_999.999999999)
+  expect refusal([widest], 999_999_999.999999999, 999_999_999.999999999, -999_999_999.999999999)
+    == beyond(
+      "999999999.999999999",
+      "1000000000999999997.999999999000000001",
+      "-999999999.999999999",
+    )
 }

@@ -18,24 +18,46 @@ fn model_base(rows: [Interval], at: Size) -> Integer {
   total
 }
 
+// The end's value is the base that one more row would have.
+fn model_end_value(rows: [Interval], end: Counter) -> Integer {
+  model_base(rows + [Interval { start: end, base: 0, factor: 1 }], rows.size)
+}
+
+fn is_beyond(worked_out: Integer, printed: Base, allowance: Allowance) -> Bool {
+  worked_out.sub(exact(printed.units)).abs().compare(exact(allowance.units)) > 0
+}
+
 type Outcome = accepted(List<Integer>) | beyond(Counter, Integer, Base) | unfit(Counter, Integer)
 
-fn model_outcome(rows: [Interval], allowance: Allowance) -> Outcome {
+fn model_outcome(
+  rows: [Interval],
+  end: Counter,
+  allowance: Allowance,
+  end_value: Base? = none,
+) -> Outcome {
   bases = List.filled_by(rows.size, at => model_base(rows, at))
   for at, row in rows {
-    if bases[at].sub(exact(row.base.units)).abs().compare(exact(allowance.units)) > 0 {
-      return :beyond(row.start, bases[at], row.base)
-    }
+    if is_beyond(bases[at], row.base, allowance) { return :beyond(row.start, bases[at], row.base) }
 
     digits = bases[at].abs().decimal().pad_start(27, '0')
     if digits.size > 27 or not digits.ends_with("000000000") { return :unfit(row.start, bases[at]) }
   }
 
+  at_end = model_end_value(rows, end)
+  if end_value is some(printed) and is_beyond(at_end, printed, allowance) {
+    return :beyond(end, at_end, printed)
+  }
+
   :accepted(bases)
 }
 
-fn outcome(rows: [Interval], end: Counter, allowance: Allowance) -> Outcome {
-  calibration = Calibration.from_printed(rows, end, allowance) catch BaseError(error) {
+fn outcome(
+  rows: [Interval],
+  end: Counter,
+  allowance: Allowance,
+  end_value: Base? = none,
+) -> Outcome {
+  calibration = Calibration.from_printed(rows, end, allowance, end_value) catch BaseError(error) {
     return match error {
       :beyond_allowance(boundary, worked_out, printed) =>
         :beyond(boundary, Integer.from_i128(worked_out.units), printed)
@@ -63,6 +85,7 @@ test "a table that's nearly right matches the model" (
   first: SmallBase,
   steps: [(Halves, SmallFactor, Slip); 4],
   allowance: SmallAllowance,
+  end_slip: Slip,
 ) {
   var rows = List<Interval>(), end = 0
   for at, (halves, factor, slip) in steps {
@@ -71,11 +94,14 @@ test "a table that's nearly right matches the model" (
     end += halves * billion / 2
   }
 
-  expect outcome(rows, Counter.units(end), allowance) == model_outcome(rows, allowance)
+  last = Counter.units(end)
+  near = Base.units(rounded(model_end_value(rows, last), 0.000000001).units + end_slip)
+  end_value = each(none, some(near))
+  expect outcome(rows, last, allowance, end_value)
+    == model_outcome(rows, last, allowance, end_value)
 
-  strict = some(Calibration.new(rows, Counter.units(end)).intervals) catch _ { none }
-  expect (some(Calibration.from_printed(rows, Counter.units(end), 0).intervals) catch _ { none })
-    == strict
+  strict = some(Calibration.new(rows, last).intervals) catch _ { none }
+  expect (some(Calibration.from_printed(rows, last, 0).intervals) catch _ { none }) == strict
 }
 
 type Start = Counter where it < 999_999_999.999999999
@@ -84,11 +110,14 @@ type AnyFactor = Factor where it > 0
 test "numbers of any size match the model" (
   drawn: [(Start, Base, AnyFactor); 3],
   allowance: Allowance,
+  drawn_end_value: Base,
 ) {
   var rows = drawn.map(((start, base, factor)) => Interval { start, base, factor })
   rows.sort_by(row => row.start)
   rows.dedup_by(row => row.start)
-  expect outcome(rows, 999_999_999.999999999, allowance) == model_outcome(rows, allowance)
+  end: Counter = 999_999_999.999999999
+  end_value = each(none, some(drawn_end_value))
+  expect outcome(rows, end, allowance, end_value) == model_outcome(rows, end, allowance, end_value)
 }
 
 // A factor near 1, in units of its fifth place.
@@ -104,7 +133,11 @@ test "bases printed to 0.01 need an allowance of 0.005, or 0.01 in an excerpt" (
   }
 
   expect outcome(rows, 7000, 0.005) == :accepted(List.filled_by(70, at => model_base(rows, at)))
+
+  end_value = rounded(model_end_value(rows, 7000), 0.01)
+  expect outcome(rows, 7000, 0.005, end_value) is :accepted(_)
   for from in 1..70 {
     expect Calibration.from_printed(rows[from..], 7000, 0.01).intervals[0] == rows[from]
+    expect outcome(rows[from..], 7000, 0.01, end_value) is :accepted(_)
   }
 }

@@ -219,6 +219,8 @@ gives 0.5000000005, and neither call accepts that table.
   its starts rise to its end, each worked-out base fits and is within the allowance of the printed
   one, and any end value is within the allowance of the exact value at the end. It uses exactly the
   worked-out bases. The first base, the starts, the factors and the end are as given.
+- A table that's accepted with an end value converts its end to within the allowance of that value,
+  before rounding. It makes the same calibration as it would without one.
 - With an allowance of zero and no end value, the two calls accept the same tables, and make equal
   calibrations.
 - An error holds the first wrong factor or start, or else the lowest wrong boundary. With a boundary,

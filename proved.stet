@@ -4,8 +4,8 @@
 must be proved
 
 import ./calibration {
-  Allowance, Calibration, Counter, Interval, end_of, is_acceptable, is_sound, starts_rise,
-  worked_out_base,
+  Allowance, Base, Calibration, Counter, Interval, end_of, end_passes, is_acceptable, is_sound,
+  starts_rise, worked_out_base,
 }
 import ./gravimeter {
   Drift, KnownStation, Ledger, Observation, Survey, SurveyObservation, is_gravity, is_less_offset,
@@ -65,6 +65,24 @@ pub proof fn printed_table_stays_as_given(rows: [Interval], end: Counter, allowa
       and interval.factor == rows[i].factor
       and -allowance.units <= interval.base.units - rows[i].base.units <= allowance.units
   }
+}
+
+// With 18 places, a converted value is exact. Equal calibrations convert every reading alike.
+pub proof fn end_value_only_catches_mistakes(
+  rows: [Interval],
+  end: Counter,
+  allowance: Allowance,
+  end_value: Base,
+) {
+  require is_acceptable(rows, end, allowance), end_passes(rows, end, allowance, end_value)
+
+  spec used = Calibration.from_printed(rows, end, allowance, end_value)
+  spec miss = used.convert(end, 18).units - end_value.units * 1_000_000_000
+  claim -allowance.units * 1_000_000_000 <= miss <= allowance.units * 1_000_000_000
+  claim used == Calibration.from_printed(rows, end, allowance)
+
+  value_is_on_line(used, rows.size - 1, end)
+  eighteen_places_are_exact(used, end)
 }
 
 // `from_printed` and `new` claim to succeed on just the tables that these two describe.

@@ -80,9 +80,6 @@ pub proof fn end_value_only_catches_mistakes(
   spec miss = used.convert(end, 18).units - end_value.units * 1_000_000_000
   claim -allowance.units * 1_000_000_000 <= miss <= allowance.units * 1_000_000_000
   claim used == Calibration.from_printed(rows, end, allowance)
-
-  value_is_on_line(used, rows.size - 1, end)
-  eighteen_places_are_exact(used, end)
 }
 
 // `from_printed` and `new` claim to succeed on just the tables that these two describe.

@@ -261,7 +261,6 @@ proof fn position_is_rank(visits: [Int], rising: [Int], exact: [Fraction], rank:
   sorted = rising.map(at => exact[at])
   prove sorted[rank..].count(other => other.is_below(gravity)) == 0
   prove sorted[..rank + 1].count(other => gravity.is_below(other)) == 0
-  prove has_rank(gravity, rank, sorted)
 }
 
 // Rounding keeps the visits' order, so the lowest and highest entries are at the ends.

@@ -252,9 +252,7 @@ fn spellings_by_plain_name(known: [KnownStation]) -> Map<Text, Text> {
   claim every plain: Text { result.get(plain) == first_spelling(known, plain) }
 
   var spellings = Map<Text, Text>()
-  for at, station in known {
-    invariant every plain: Text { spellings.get(plain) == first_spelling(known[..at], plain) }
-
+  for station in known {
     plain = plain_name(station.name)
     if not spellings.has(plain) { spellings[plain] = station.name }
   }

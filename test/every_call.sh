@@ -18,15 +18,7 @@ while read -r call; do
   fi
 done < "$work/calls"
 
-mkdir "$work/src"
-cp package.stet "$work"
-sed 's|^import gravimeter|import survey/gravimeter|' tests/every_call.stet > "$work/src/main.stet"
-cd "$work"
-stet add "$package" survey/gravimeter
-stet prove
-stet release
-
-out/main > printed <<'END'
+cat > "$work/input" <<'END'
 places 3
 row 2000 2046.90 1.02345
 row 2100 2149.24 1.02331
@@ -50,7 +42,7 @@ known Base 979812.345
 survey
 END
 
-diff - printed <<'END'
+cat > "$work/expected" <<'END'
 refused: the intervals disagree at boundary 2100: the one below gives 2149.245 mGal, and the one above gives 2149.24 mGal
 refused: the base at boundary 2100 works out to 2149.245 mGal, and the printed 2149.24 mGal is further from that than the allowance
 refused: the base at boundary 23000 works out to 23533.72 mGal, and the printed 2353.89 mGal is further from that than the allowance
@@ -78,3 +70,20 @@ misclosure 0.070
 Base, 2, 979812.345, 0.000
 Ridge, 1, 979935.644, 0.000
 END
+
+# Releases the program on standard input, in a new folder with this name.
+check_program() {
+  mkdir -p "$work/$1/src"
+  cd "$work/$1"
+  sed 's|^import gravimeter|import survey/gravimeter|' > src/main.stet
+  cp "$package/package.stet" .
+  stet add "$package" survey/gravimeter
+  stet prove
+  stet release
+  out/main < ../input > printed
+  diff ../expected printed
+}
+
+# A program that says `must not panic` proves more of the package again than one that doesn't.
+grep -v '^must not panic$' "$package/tests/every_call.stet" | check_program plain
+check_program strict < "$package/tests/every_call.stet"

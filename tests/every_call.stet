@@ -2,6 +2,8 @@
 // and names come from standard input, so a proof can assume nothing about them. test/every_call.sh
 // releases it as a program of its own.
 
+must not panic
+
 import gravimeter {
   Calibration, Drift, Interval, KnownStation, Observation, Places, SurveyObservation,
 }
@@ -17,7 +19,13 @@ type FieldBook {
   seen: List<SurveyObservation> = [],
 }
 
-fn needed<T>(take value: T?) -> T { value else panic("the test's input is valid") }
+type Unreadable {}
+
+Unreadable is Shown {
+  fn text(self) -> Text { "the line can't be read" }
+}
+
+fn needed<T>(take value: T?) -> T { value else fail Unreadable {} }
 
 fn FieldBook.follow(edit self, words: [Str]) {
   match words {
@@ -55,7 +63,7 @@ fn FieldBook.follow(edit self, words: [Str]) {
     ["loop", "closure"] => @print_loop(:from_closure)
     ["loop", rate] => @print_loop(:per_hour(needed(gravimeter.read_drift_rate(rate))))
     ["survey"] => @print_survey()
-    else => panic("the test's input is valid")
+    else => fail Unreadable {}
   }
 }
 

@@ -304,7 +304,8 @@ return none instead.
   short stretches or long ones, at a few stations or all different ones. It takes about a tenth of a
   second.
 - That a new program that adds the package passes `stet prove` and `stet release` with no proofs of its
-  own. That's tried with each example above, and with a program that makes every call.
+  own. That's tried with each example above, and with a program that makes every call, both with
+  and without `must not panic`.
 
 In case a claim and the code share a mistake, rounding, printed tables, whole loops and whole surveys
 are also compared with a model in big integers, up to the largest numbers and times.

@@ -271,7 +271,10 @@ fn gravity_at(
   visits: [ControlVisit],
   at: Size,
 ) -> UnroundedValue {
-  proved require at < observations.size, can_reduce_survey(calibration, known, observations)
+  // With all of `can_reduce_survey` here, a caller that says `must not panic` can't be released.
+  proved require at < observations.size, times_rise(observations, observations.size)
+  proved require readings_are_covered(calibration, observations, observations.size)
+  proved require stretches_take_time(known, observations, observations.size)
   proved require visits.size >= 2, visits[0].index == 0
   proved require visits[visits.size - 1].index == observations.size - 1
   proved require are_in_turn(visits, calibration, known, observations)

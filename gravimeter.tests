@@ -10,7 +10,7 @@ fn meter() -> Calibration {
 
 // One milligal to each counter unit, so that a test's values can be read off its readings.
 fn unit_meter() -> Calibration {
-  Calibration.new([Interval { start: 0, base: 0, factor: 1 }], 100)
+  Calibration.new([Interval { start: 0, base: 0, factor: 1 }], 1000)
 }
 
 fn seen(station: Str, after: Duration, reading: Counter) -> Observation {
@@ -83,6 +83,12 @@ test "station names are compared exactly" {
     == "the loop starts at Base, but ends at base"
 }
 
+test "a loop doesn't look for names that resemble each other" {
+  observations = [seen("A", 8h, 10), seen("a", 9h, 30), seen("A", 10h, 10)]
+  expect reduce_loop(unit_meter(), observations, :uncorrected, 3).values()
+    == ["10.000", "30.000", "10.000"]
+}
+
 test "a known drift is subtracted, counting from the first observation" {
   observations = [seen("A", 8h, 10), seen("B", 510m, 20), seen("A", 10h, 10.05)]
   ledger = reduce_loop(unit_meter(), observations, :per_hour(0.02), 3)
@@ -112,6 +118,25 @@ test "a drift from the closure is shared out by time" {
     == ["10.000000000000000000", "19.966666666666666667", "10.000000000000000000"]
   expect ledger.misclosure.units == 0
   expect "{ledger.raw_misclosure}" == "0.100000000000000000"
+}
+
+test "a loop's closure ignores a visit along the way" {
+  observations = [
+    seen("A", 8h, 10),
+    seen("X", 9h, 30.2),
+    seen("A", 10h, 10.4),
+    seen("A", 12h, 10.08),
+  ]
+  ledger = reduce_loop(unit_meter(), observations, :from_closure, 3)
+  expect ledger.values() == ["10.000", "30.180", "10.360", "10.000"]
+  expect "{ledger.misclosure} {ledger.raw_misclosure}" == "0.000 0.080"
+}
+
+test "a loop that takes no time is accepted with a known rate" {
+  observations = [seen("A", 8h, 10), seen("X", 8h, 30), seen("A", 8h, 10.1)]
+  ledger = reduce_loop(unit_meter(), observations, :per_hour(0.5), 3)
+  expect ledger.values() == ["10.000", "30.000", "10.100"]
+  expect "{ledger.misclosure} {ledger.raw_misclosure}" == "0.100 0.100"
 }
 
 test "a loop that takes no time gives no drift from its closure" {
@@ -172,6 +197,12 @@ test "a number may have a sign, spare zeros or an exponent" {
   expect read_factor(text) == 2093.5 and read_drift_rate(text) == 2093.5
   expect read_allowance(text) == 2093.5
   expect read_gravity(text) == 2093.5 and read_correction(text) == 2093.5
+}
+
+test "an exponent has up to three digits, and may have a sign" {
+  expect read_counter(each("20935e-1", "2.0935E+003")) == 2093.5
+  expect read_counter("1e-9") == 0.000000001
+  expect read_counter(each("2.0935e0003", "1e-10", "1e9")) is none
 }
 
 test "text that's only partly a number is refused" {

@@ -129,6 +129,14 @@ test "two control visits may share a time, unless an observation is between them
   )
 }
 
+test "a stretch has no longest time" {
+  (end, gravity) = each((10h, "120.000"), (24h + 10h, "120.092"))
+  observations = [seen("A", 8h, 10), seen("X", 9h, 30.1), seen("A", end, 10.2)]
+  survey = reduce_survey(unit_meter(), network()[..1], observations, 3)
+  expect gravities(survey)[1] == gravity
+  expect "{survey.misclosure}" == "0.200"
+}
+
 test "a known station that's never visited or resembled changes nothing" (gravity: Gravity) {
   observations = [seen("A", 8h, 10), seen("X", 9h, 30), seen("B", 11h, 60.1)]
   var known = network()
@@ -184,6 +192,37 @@ test "a misread dial shows in a station's spread, and doesn't spoil its gravity"
   survey = reduce_survey(unit_meter(), network(), observations, 3)
   expect gravities(survey) == ["100.000", "120.004", "121.002", "100.000", "120.001", "100.000"]
   expect stations(survey) == ["A, 3, 100.000, 0.000", "X, 3, 120.004, 1.001"]
+}
+
+test "a repeated line is two visits" {
+  var observations: List<SurveyObservation> = [
+    seen("A", 8h, 10),
+    seen("X", 9h, 30),
+    seen("X", 10h, 31),
+    seen("X", 11h, 30),
+    seen("A", 12h, 10),
+  ]
+  expect stations(reduce_survey(unit_meter(), network()[..1], observations, 3))[1]
+    == "X, 3, 120.000, 1.000"
+
+  observations.insert(2, seen("X", 10h, 31))
+  expect stations(reduce_survey(unit_meter(), network()[..1], observations, 3))[1]
+    == "X, 4, 120.500, 1.000"
+}
+
+test "a misread control visit shows only in the stretches" {
+  observations = [
+    seen("A", 8h, 10),
+    seen("X", 9h, 30),
+    seen("A", 10h, 11),
+    seen("X", 11h, 30),
+    seen("X", 11h, 30),
+    seen("A", 12h, 10),
+  ]
+  survey = reduce_survey(unit_meter(), network()[..1], observations, 3)
+  expect stations(survey) == ["A, 3, 100.000, 0.000", "X, 3, 119.500, 0.000"]
+  expect stretches(survey) == ["0 to 2: 1.000", "2 to 5: -1.000"]
+  expect "{survey.misclosure}" == "0.000"
 }
 
 test "a station with two visits is halfway between them, whatever their stretches' drift" {

@@ -7,6 +7,7 @@
 pub module
 
 part survey, stations
+part spec/survey, spec/stations
 
 must be proved
 must not panic

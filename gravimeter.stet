@@ -6,7 +6,7 @@
 
 pub module
 
-part survey, stations
+part survey, survey_checks, stations
 part spec/survey, spec/stations
 
 must be proved

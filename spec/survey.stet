@@ -109,16 +109,25 @@ pub spec fn SurveyError.is_first_fault(
   }
 
   if not stretches_take_time(known, observations, size) {
-    return self is :no_time_elapsed(from, from_station, to, to_station)
-      and is_stretch(known, observations, from, to)
-      and from + 1 < to
-      and observations[from].time == observations[to].time
-      and from_station == observations[from].station
-      and to_station == observations[to].station
-      and stretches_take_time(known, observations, to)
+    return @is_first_timeless_stretch(known, observations)
   }
 
   @is_first_misspelling(known, observations)
+}
+
+// Whether this names the first stretch that takes no time, but has an observation in it.
+spec fn SurveyError.is_first_timeless_stretch(
+  self,
+  known: [KnownStation],
+  observations: [SurveyObservation],
+) -> Bool {
+  self is :no_time_elapsed(from, from_station, to, to_station)
+    and is_stretch(known, observations, from, to)
+    and from + 1 < to
+    and observations[from].time == observations[to].time
+    and from_station == observations[from].station
+    and to_station == observations[to].station
+    and stretches_take_time(known, observations, to)
 }
 
 // Whether this names the first misspelled observation, and the first known station that it
@@ -382,6 +391,24 @@ pub spec fn rounded_units(exact: Int, places: Places) -> Int {
   below = exact.floor_div(step)
   twice_over = 2 * (exact - below * step)
   if twice_over > step or (twice_over == step and below % 2 != 0) { below + 1 } else { below }
+}
+
+// Whether these are just the known gravities, each under its station's name.
+spec fn are_by_name(gravities: Map<Text, Gravity>, known: [KnownStation]) -> Bool {
+  every name: Text { gravities.get(name) == known_gravity(known, name) }
+}
+
+// Whether these are all of a survey's control visits, from its first observation to its last.
+spec fn are_the_control_visits(
+  visits: [ControlVisit],
+  calibration: Calibration,
+  known: [KnownStation],
+  observations: [SurveyObservation],
+) -> Bool {
+  visits.size >= 2
+    and visits[0].index == 0
+    and visits[visits.size - 1].index == observations.size - 1
+    and are_in_turn(visits, calibration, known, observations)
 }
 
 // Whether each of these is a control visit of the survey, and is the next after the one before it.

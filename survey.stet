@@ -72,7 +72,7 @@ pub fn reduce_survey(
     observations.size,
     at => gravity_at(calibration, known, observations, visits, at),
   )
-  values = gravities.map(gravity => reported(gravity, places))
+  values = gravities.map(gravity => rounded(gravity, places))
   prove every at, value in values { is_gravity(value, calibration, known, observations, at) } by {
     exact_gravity_rounds_to_gravity(value, calibration, known, observations, at)
   }
@@ -161,7 +161,7 @@ fn gravity_between(
   drift.remove_from(value - from.offset, (time - from.time).micros())
 }
 
-fn reported(exact: UnroundedValue, places: Places) -> StationValue {
+fn rounded(exact: UnroundedValue, places: Places) -> StationValue {
   claim result.places == places and exact.fraction().rounds_to(result)
 
   exact.round(places)
@@ -173,14 +173,9 @@ fn misclosure_between(from: ControlVisit, to: ControlVisit, places: Places) -> M
   claim result.places == places
   claim result.units == rounded_units(to.offset, places) - rounded_units(from.offset, places)
 
-  change(rounded(from.offset, places), rounded(to.offset, places))
-}
-
-fn rounded(exact: SurveyValue, places: Places) -> StationValue {
-  claim result.places == places and is_rounded(result, exact, 1)
-  claim result.units == rounded_units(exact, places)
-
-  Unrounded { whole: exact }.round(places)
+  earlier = rounded(Unrounded { whole: from.offset }, places)
+  later = rounded(Unrounded { whole: to.offset }, places)
+  change(earlier, later)
 }
 
 fn corrected(calibration: Calibration, observation: SurveyObservation) -> SurveyValue {

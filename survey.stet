@@ -73,10 +73,6 @@ pub fn reduce_survey(
     at => gravity_at(calibration, known, observations, visits, at),
   )
   values = gravities.map(gravity => rounded(gravity, places))
-  prove every at, value in values { is_gravity(value, calibration, known, observations, at) } by {
-    exact_gravity_rounds_to_gravity(value, calibration, known, observations, at)
-  }
-
   entries = List.filled_by(values.size, at => entry_at(observations[at].station, values, at))
   prove identical(entries.map(entry => entry.value), values)
   prove identical(fractions(gravities), exact_gravities(calibration, known, observations))

@@ -200,65 +200,14 @@ pub spec fn exact_offset(
   exact_corrected(calibration, visit) - gravity.units * 1_000_000_000
 }
 
-// Whether `value` is the exact corrected value of observation `at`, less its exact offset, rounded
-// once.
-pub spec fn is_gravity(
-  value: Milligals,
-  calibration: Calibration,
-  known: [KnownStation],
-  observations: [SurveyObservation],
-  at: Int,
-) -> Bool {
-  observation = observations[at]
-  if is_control(known, observation) {
-    offset = exact_offset(calibration, known, observation)
-    return is_rounded(value, exact_corrected(calibration, observation) - offset, 1)
-  }
-
-  every from in 0..at {
-    every to in at + 1..observations.size {
-      if is_stretch(known, observations, from, to) {
-        is_less_offset(
-          value,
-          exact_corrected(calibration, observation),
-          observation.time,
-          exact_offset(calibration, known, observations[from]),
-          observations[from].time,
-          exact_offset(calibration, known, observations[to]),
-          observations[to].time,
-        )
-      }
-    }
-  }
-}
-
-// Whether `value` is `exact` less the offset at `time`, rounded once, where the offset changes
-// steadily from the first to the last.
-pub spec fn is_less_offset(
-  value: Milligals,
-  exact: Int,
-  time: Moment,
-  first_offset: Int,
-  first_time: Moment,
-  last_offset: Int,
-  last_time: Moment,
-) -> Bool {
-  opaque
-
-  period = last_time.micros() - first_time.micros()
-  since = time.micros() - first_time.micros()
-  is_rounded(value, (exact - first_offset) * period - (last_offset - first_offset) * since, period)
-}
-
-// The gravity of observation `at` before it's rounded, in a survey that can be reduced.
+// The exact corrected value of observation `at` less its exact offset, in a survey that can be
+// reduced.
 internal spec fn exact_gravity(
   calibration: Calibration,
   known: [KnownStation],
   observations: [SurveyObservation],
   at: Int,
 ) -> Fraction {
-  opaque
-
   observation = observations[at]
   exact = exact_corrected(calibration, observation)
   if is_control(known, observation) {
@@ -280,7 +229,7 @@ internal spec fn exact_gravity(
   )
 }
 
-// What `is_less_offset` rounds.
+// `exact` less the offset at `time`, where the offset changes steadily from the first to the last.
 spec fn less_offset(
   exact: Int,
   time: Moment,
@@ -299,17 +248,28 @@ spec fn less_offset(
   }
 }
 
-proof fn exact_gravity_rounds_to_gravity(
+// Whether `value` is `exact_gravity`, rounded once.
+pub spec fn is_gravity(
   value: Milligals,
   calibration: Calibration,
   known: [KnownStation],
   observations: [SurveyObservation],
   at: Int,
-) {
-  require can_reduce_survey(calibration, known, observations), 0 <= at < observations.size
-  require exact_gravity(calibration, known, observations, at).rounds_to(value)
+) -> Bool {
+  exact_gravity(calibration, known, observations, at).rounds_to(value)
+}
 
-  claim is_gravity(value, calibration, known, observations, at)
+// Whether `value` is `less_offset`, rounded once.
+pub spec fn is_less_offset(
+  value: Milligals,
+  exact: Int,
+  time: Moment,
+  first_offset: Int,
+  first_time: Moment,
+  last_offset: Int,
+  last_time: Moment,
+) -> Bool {
+  less_offset(exact, time, first_offset, first_time, last_offset, last_time).rounds_to(value)
 }
 
 pub spec fn Survey.has_gravities(

@@ -303,7 +303,23 @@ pub spec fn LoopError.is_first_fault(
   }
 }
 
-// Whether `value` is the exact value of observation `at`, less its exact drift, rounded once.
+// The exact value of observation `at`, less its exact drift.
+internal spec fn less_drift(
+  calibration: Calibration,
+  observations: [Observation],
+  drift: Drift,
+  at: Int,
+) -> Fraction {
+  exact = calibration.value_at(observations[at].reading)
+  since = observations[at].time.micros() - observations[0].time.micros()
+  period = drift_period(observations, drift)
+  Fraction {
+    numerator: exact * period - drift_amount(calibration, observations, drift) * since,
+    denominator: period,
+  }
+}
+
+// Whether `value` is `less_drift`, rounded once.
 pub spec fn is_station_value(
   value: Milligals,
   calibration: Calibration,
@@ -311,10 +327,7 @@ pub spec fn is_station_value(
   drift: Drift,
   at: Int,
 ) -> Bool {
-  exact = calibration.value_at(observations[at].reading)
-  since = observations[at].time.micros() - observations[0].time.micros()
-  period = drift_period(observations, drift)
-  is_rounded(value, exact * period - drift_amount(calibration, observations, drift) * since, period)
+  less_drift(calibration, observations, drift, at).rounds_to(value)
 }
 
 // The meter drifts by this many exact units in each `drift_period`.
@@ -343,16 +356,20 @@ pub spec fn drift_period(observations: [Observation], drift: Drift) -> Int {
 
 // Whether the differences and the misclosure are exactly what the values make them.
 pub spec fn Ledger.is_balanced(self, places: Places) -> Bool {
-  @entries.size > 0
-    and (every entry in @entries {
-      entry.value.places == places and entry.difference.places == places
-    })
-    and @entries[0].difference.units == 0
-    and (every i in 1..@entries.size {
-      @entries[i].difference.units == @entries[i].value.units - @entries[i - 1].value.units
-    })
+  differences_follow(@entries, places)
+    and (every entry in @entries { entry.value.places == places })
     and @misclosure.places == places
     and @misclosure.units == @entries[@entries.size - 1].value.units - @entries[0].value.units
+}
+
+// Whether the first entry's difference is zero, and each other's is its value less the one before.
+spec fn differences_follow(entries: [Entry], places: Places) -> Bool {
+  entries.size > 0
+    and (every entry in entries { entry.difference.places == places })
+    and entries[0].difference.units == 0
+    and every i in 1..entries.size {
+      entries[i].difference.units == entries[i].value.units - entries[i - 1].value.units
+    }
 }
 
 // Whether the whole of `text` is a decimal number that's exactly `units / 10^9`.

@@ -90,6 +90,22 @@ pub spec fn is_rounded(value: Milligals, numerator: Int, denominator: Int) -> Bo
   if value.units % 2 == 0 { -step <= 2 * error <= step } else { -step < 2 * error < step }
 }
 
+// This many exact units, rounded half to even, in units of the last place. `is_rounded` can only
+// judge a value that's given, and a survey never reports the rounded offsets that its misclosures
+// subtract, so their claims need this to name them. Its own claim keeps the two in step.
+pub spec fn rounded_units(exact: Int, places: Places) -> Int {
+  opaque
+
+  claim every value: Milligals {
+    if value.places == places { is_rounded(value, exact, 1) == (value.units == result) }
+  }
+
+  step = Int(10).power(exact_places - places)
+  below = exact.floor_div(step)
+  twice_over = 2 * (exact - below * step)
+  if twice_over > step or (twice_over == step and below % 2 != 0) { below + 1 } else { below }
+}
+
 // A value of `numerator / denominator` exact units, with no limit on either.
 pub spec data Fraction { numerator: Int, denominator: Int }
 

@@ -187,8 +187,8 @@ pub proof fn rounding_never_builds_up(
   spec entries = reduce_loop(calibration, observations, drift, places).entries
   spec period = gravimeter.drift_period(observations, drift)
   spec unit = Int(10).power(18 - places) * period
-  spec exact_from = corrected_value(calibration, observations, drift, from)
-  spec exact_to = corrected_value(calibration, observations, drift, to)
+  spec exact_from = gravimeter.less_drift(calibration, observations, drift, from).numerator
+  spec exact_to = gravimeter.less_drift(calibration, observations, drift, to).numerator
   spec reported = entries[to].value.units - entries[from].value.units
   claim -unit <= reported * unit - (exact_to - exact_from) <= unit
 
@@ -391,18 +391,6 @@ pub proof fn known_station_is_listed_at_its_gravity(
 spec fn is_in_range(value: Milligals, low: Int, high: Int) -> Bool {
   unit = Int(10).power(18 - value.places)
   2 * low - unit <= 2 * value.units * unit <= 2 * high + unit
-}
-
-// An observation's exact value less its exact drift, multiplied by the drift's period.
-spec fn corrected_value(
-  calibration: Calibration,
-  observations: [Observation],
-  drift: Drift,
-  at: Int,
-) -> Int {
-  since = observations[at].time.micros() - observations[0].time.micros()
-  calibration.value_at(observations[at].reading) * gravimeter.drift_period(observations, drift)
-    - gravimeter.drift_amount(calibration, observations, drift) * since
 }
 
 // If the drift accounts for all of the change in a loop's reading, its ends have the same value.

@@ -146,7 +146,7 @@ fn check_spellings(
 
 // Where several known stations resemble each other, it has the name of the one that's listed first.
 fn spellings_by_plain_name(known: [KnownStation]) -> Map<Text, Text> {
-  claim every plain: Text { result.get(plain) == first_spelling(known, plain) }
+  claim every name: Text { result.get(plain_name(name)) == first_spelling(known, name) }
 
   var spellings = Map<Text, Text>()
   for station in known {

@@ -142,13 +142,7 @@ spec fn SurveyError.is_first_misspelling(
     and station == observations[index].station
     and not is_control(known, observations[index])
     and none_is_misspelled(known, observations, index)
-    and known.find_where(other => resembles(station, other.name)) is some(listed)
-    and spelling == known[listed].name
-}
-
-spec fn first_spelling(known: [KnownStation], plain: Str) -> Text? {
-  at = try known.find_where(station => station.name.trim().lower_ascii() == plain)
-  known[at].name
+    and first_spelling(known, station) == spelling
 }
 
 // Whether this is the name of the first entry that repeats an earlier one's.
@@ -170,6 +164,12 @@ pub spec fn is_control(known: [KnownStation], observation: SurveyObservation) ->
 // Whether two names are equal, apart from the case of A to Z and ASCII whitespace at their ends.
 spec fn resembles(one: Str, other: Str) -> Bool {
   one.trim().lower_ascii() == other.trim().lower_ascii()
+}
+
+// The name of the first known station that this one resembles.
+spec fn first_spelling(known: [KnownStation], name: Str) -> Text? {
+  at = try known.find_where(station => resembles(name, station.name))
+  known[at].name
 }
 
 // Whether `from` is a control visit, and `to` is the next one.
@@ -287,12 +287,7 @@ pub spec fn Survey.has_gravities(
 }
 
 pub spec fn Survey.has_differences(self, places: Places) -> Bool {
-  @entries.size > 0
-    and (every entry in @entries { entry.difference.places == places })
-    and @entries[0].difference.units == 0
-    and every i in 1..@entries.size {
-      @entries[i].difference.units == @entries[i].value.units - @entries[i - 1].value.units
-    }
+  differences_follow(@entries, places)
 }
 
 // Whether the stretches run end to end, from the first observation to the last.
@@ -343,14 +338,9 @@ pub spec fn is_misclosure(
       - rounded_units(exact_offset(calibration, known, from), value.places)
 }
 
-// This many exact units, rounded half to even, in units of the last place.
+// This is here so that a caller's claims can name it, since they can't import milligals.stet.
 pub spec fn rounded_units(exact: Int, places: Places) -> Int {
-  opaque
-
-  step = Int(10).power(18 - places)
-  below = exact.floor_div(step)
-  twice_over = 2 * (exact - below * step)
-  if twice_over > step or (twice_over == step and below % 2 != 0) { below + 1 } else { below }
+  milligals.rounded_units(exact, places)
 }
 
 // Whether these are just the known gravities, each under its station's name.

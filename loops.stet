@@ -25,9 +25,8 @@ LoopError is Shown {
     match self {
       :too_short => "a loop needs at least two observations"
       :not_closed(first, last) => "the loop starts at {first}, but ends at {last}"
-      :time_runs_back(index, station) =>
-        "observation {index + 1}, at {station}, is earlier than the one before it"
-      :outside_table(index, station, cause) => "observation {index + 1}, at {station}: {cause}"
+      :time_runs_back(index, station) => time_runs_back_text(index, station)
+      :outside_table(index, station, cause) => outside_table_text(index, station, cause)
       :no_time_elapsed => "the loop starts and ends at the same time, so its closure gives no drift"
     }
   }
@@ -60,13 +59,8 @@ pub fn reduce_loop(
       and result.raw_misclosure.places == places
   }
 
-  check_loop(observations)
-  check_readings(calibration, observations)
+  check_loop(calibration, observations, drift)
   last = observations.size - 1
-  if drift is :from_closure and observations[last].time == observations[0].time {
-    fail :no_time_elapsed
-  }
-
   values = List.filled_by(
     observations.size,
     at => station_value(calibration, observations, drift, at, places),
@@ -80,28 +74,24 @@ pub fn reduce_loop(
   }
 }
 
-fn check_loop(observations: [Observation]) fails LoopError {
-  claim succeeds == is_loop(observations)
+// Makes every refusal, in the order of LoopError's cases.
+fn check_loop(calibration: Calibration, observations: [Observation], drift: Drift) fails LoopError {
+  claim succeeds == can_reduce(calibration, observations, drift)
+  claim if fails LoopError(error) { error.is_first_fault(calibration, observations, drift) }
 
   if observations.size < 2 { fail :too_short }
-  first = observations[0].station
-  last = observations[observations.size - 1].station
-  if first != last { fail :not_closed(first, last) }
-  for at in 1..observations.size {
-    if observations[at].time < observations[at - 1].time {
-      fail :time_runs_back(at, observations[at].station)
-    }
+  first = observations[0]
+  last = observations[observations.size - 1]
+  if first.station != last.station { fail :not_closed(first.station, last.station) }
+  if find_time_running_back(observations) is some(at) {
+    fail :time_runs_back(at, observations[at].station)
   }
-}
 
-fn check_readings(calibration: Calibration, observations: [Observation]) fails LoopError {
-  claim succeeds == is_covered(calibration, observations)
-
-  for at, observation in observations {
-    calibration.check_covers(observation.reading) catch cause {
-      fail :outside_table(at, observation.station, cause)
-    }
+  if find_outside_table(calibration, observations) is some((at, cause)) {
+    fail :outside_table(at, observations[at].station, cause)
   }
+
+  if drift is :from_closure and last.time == first.time { fail :no_time_elapsed }
 }
 
 fn station_value(

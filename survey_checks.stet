@@ -20,8 +20,8 @@ SurveyError is Shown {
       :end_not_known(index, station) =>
         "observation {index + 1}, at {station}, isn't at a known station, "
           + "and a survey has to start and end at one"
-      :time_runs_back(index, station) => "{LoopError.time_runs_back(index, station)}"
-      :outside_table(index, station, cause) => "{LoopError.outside_table(index, station, cause)}"
+      :time_runs_back(index, station) => time_runs_back_text(index, station)
+      :outside_table(index, station, cause) => outside_table_text(index, station, cause)
       :no_time_elapsed(from, from_station, to, to_station) =>
         "the stretch from observation {from + 1}, at {from_station}, "
           + "to observation {to + 1}, at {to_station}, "
@@ -53,16 +53,12 @@ fn check_survey(
     if not gravities.has(station) { fail :end_not_known(at, station) }
   }
 
-  for at in 1..observations.size {
-    if observations[at].time < observations[at - 1].time {
-      fail :time_runs_back(at, observations[at].station)
-    }
+  if find_time_running_back(observations) is some(at) {
+    fail :time_runs_back(at, observations[at].station)
   }
 
-  for at, observation in observations {
-    calibration.check_covers(observation.reading) catch cause {
-      fail :outside_table(at, observation.station, cause)
-    }
+  if find_outside_table(calibration, observations) is some((at, cause)) {
+    fail :outside_table(at, observations[at].station, cause)
   }
 
   check_stretches(known, gravities, observations)

@@ -162,13 +162,18 @@ pub proof fn fractions_round_in_order(
   )
 }
 
-proof fn scaling_keeps_rounding(value: Milligals, numerator: Int, denominator: Int, scale: Int) {
+pub proof fn scaling_keeps_rounding(
+  value: Milligals,
+  numerator: Int,
+  denominator: Int,
+  scale: Int,
+) {
   require is_rounded(value, numerator, denominator), scale > 0
 
   claim is_rounded(value, numerator * scale, denominator * scale)
 }
 
-proof fn numerators_round_in_order(
+pub proof fn numerators_round_in_order(
   low: Int,
   low_value: Milligals,
   high: Int,
@@ -179,6 +184,18 @@ proof fn numerators_round_in_order(
   require low <= high, denominator > 0, low_value.places == high_value.places
 
   claim low_value.units <= high_value.units
+}
+
+pub proof fn rounding_has_one_answer(
+  one: Milligals,
+  other: Milligals,
+  numerator: Int,
+  denominator: Int,
+) {
+  require is_rounded(one, numerator, denominator), is_rounded(other, numerator, denominator)
+  require one.places == other.places, denominator > 0
+
+  claim one == other
 }
 
 pub proof fn halfway_rounds_between(

@@ -64,6 +64,16 @@ proof fn ends_are_equal(
       and (drift == :uncorrected or drift == :per_hour(0)))
 
   claim ledger.entries[0].value == ledger.entries[last].value
+
+  // The ends are equal before they're rounded.
+  exact = gravimeter.less_drift(calibration, observations, drift, 0)
+  prove gravimeter.less_drift(calibration, observations, drift, last) == exact
+  milligals.rounding_has_one_answer(
+    ledger.entries[0].value,
+    ledger.entries[last].value,
+    exact.numerator,
+    exact.denominator,
+  )
 }
 
 // This holds between any two entries, so it holds for the whole loop.
@@ -96,19 +106,12 @@ pub proof fn without_drift_a_station_is_its_reading(
   claim reduce_loop(calibration, observations, drift, places).entries[at].value
     == calibration.convert(observations[at].reading, places)
 
-  rounding_has_one_answer(
-    reduce_loop(calibration, observations, drift, places).entries[at].value,
-    calibration.convert(observations[at].reading, places),
-    calibration.value_at(observations[at].reading),
-    gravimeter.drift_period(observations, drift),
-  )
-}
-
-proof fn rounding_has_one_answer(scaled: Milligals, plain: Milligals, exact: Int, scale: Int) {
-  require is_rounded(scaled, exact * scale, scale), is_rounded(plain, exact, 1)
-  require scaled.places == plain.places, scale > 0
-
-  claim scaled == plain
+  value = reduce_loop(calibration, observations, drift, places).entries[at].value
+  converted = calibration.convert(observations[at].reading, places)
+  exact = calibration.value_at(observations[at].reading)
+  period = gravimeter.drift_period(observations, drift)
+  milligals.scaling_keeps_rounding(converted, exact, 1, period)
+  milligals.rounding_has_one_answer(value, converted, exact * period, period)
 }
 
 // Rounding doesn't build up along a loop. However far apart two entries are, the difference of

@@ -163,22 +163,8 @@ proof fn offset_gives_one_answer(
 
   claim one == other
 
-  period = last_time.micros() - first_time.micros()
-  since = time.micros() - first_time.micros()
-  numerator = (exact - first_offset) * period - (last_offset - first_offset) * since
-  fraction_rounds_one_way(one, other, numerator, period)
-}
-
-proof fn fraction_rounds_one_way(
-  one: Milligals,
-  other: Milligals,
-  numerator: Int,
-  denominator: Int,
-) {
-  require is_rounded(one, numerator, denominator), is_rounded(other, numerator, denominator)
-  require one.places == other.places, denominator > 0
-
-  claim one == other
+  gravity = gravimeter.less_offset(exact, time, first_offset, first_time, last_offset, last_time)
+  milligals.rounding_has_one_answer(one, other, gravity.numerator, gravity.denominator)
 }
 
 pub proof fn survey_adds_up(

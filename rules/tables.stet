@@ -88,11 +88,12 @@ pub proof fn higher_reading_is_never_lower(
   claim calibration.convert(low, places).units <= calibration.convert(high, places).units
 
   exact_values_rise(calibration, low, high)
-  rounding_keeps_order(
-    calibration.convert(low, places),
+  milligals.numerators_round_in_order(
     calibration.value_at(low),
-    calibration.convert(high, places),
+    calibration.convert(low, places),
     calibration.value_at(high),
+    calibration.convert(high, places),
+    1,
   )
 }
 
@@ -110,11 +111,4 @@ proof fn exact_values_rise(calibration: Calibration, low: Counter, high: Counter
   value_is_on_line(calibration, at, low)
   value_is_on_line(calibration, at, next)
   if next < high { exact_values_rise(calibration, next, high) }
-}
-
-proof fn rounding_keeps_order(low: Milligals, exact_low: Int, high: Milligals, exact_high: Int) {
-  require is_rounded(low, exact_low, 1), is_rounded(high, exact_high, 1)
-  require low.places == high.places, exact_low <= exact_high
-
-  claim low.units <= high.units
 }

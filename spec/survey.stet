@@ -230,7 +230,7 @@ internal spec fn exact_gravity(
 }
 
 // `exact` less the offset at `time`, where the offset changes steadily from the first to the last.
-spec fn less_offset(
+internal spec fn less_offset(
   exact: Int,
   time: Moment,
   first_offset: Int,

@@ -1,7 +1,9 @@
 // A maker's calibration table, and the conversion of a counter reading through it.
 
 import u128
-import ./milligals { Milligals, Places, Unrounded, is_rounded }
+import ./milligals {
+  Milligals, Places, Unrounded, exact_units_per_billionth, in_exact_units, is_rounded,
+}
 
 // Each number that comes in has up to nine digits on either side of the point. That leaves room in
 // 128 bits for a reading times a factor, and for the sums that a loop makes of such products.
@@ -214,18 +216,18 @@ fn work_out_base(below: Interval, row: Interval, allowance: Allowance) -> Base f
   check_printed(row.start, exact, row.base, allowance)
 
   worked_out = Milligals { units: exact, places: milligals.exact_places }
-  if exact % 1_000_000_000 != 0 { fail :does_not_fit(row.start, worked_out) }
+  if exact % exact_units_per_billionth != 0 { fail :does_not_fit(row.start, worked_out) }
 
   // It's within the allowance of a base, so an Int holds it.
-  Base.of(BaseNumber.units(Int(exact / 1_000_000_000)))
+  Base.of(BaseNumber.units(Int(exact / exact_units_per_billionth)))
     else fail :does_not_fit(row.start, worked_out)
 }
 
 // Checks what's printed for a boundary against the exact value there.
 fn check_printed(boundary: Counter, exact: ExactValue, printed: Base, allowance: Allowance)
     fails BaseError {
-  miss = exact - i128(printed.units) * 1_000_000_000
-  if max(miss, -miss) > i128(allowance.units) * 1_000_000_000 {
+  miss = exact - in_exact_units(printed.units)
+  if max(miss, -miss) > in_exact_units(allowance.units) {
     worked_out = Milligals { units: exact, places: milligals.exact_places }
     fail :beyond_allowance(boundary, worked_out, printed)
   }
@@ -237,7 +239,7 @@ fn Interval.exact_at(self, reading: Counter) -> ExactValue {
   claim result == @line_at(reading)
 
   rise = u128.mul_wide(u64(reading.units - @start.units), u64(@factor.units))
-  i128(@base.units) * 1_000_000_000 + rise.wrap_to_i128()
+  in_exact_units(@base.units) + rise.wrap_to_i128()
 }
 
 pub spec fn Calibration.covers(self, reading: Counter) -> Bool {

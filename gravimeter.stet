@@ -18,7 +18,9 @@ must terminate
 
 import decimal
 import ./calibration as tables
-import ./milligals { Fraction, Unrounded, UnroundedValue, is_halfway, is_rounded, round_halfway }
+import ./milligals {
+  Fraction, Unrounded, UnroundedValue, in_exact_units, is_halfway, round_halfway,
+}
 import ./slope { Slope, StationValue }
 
 pub type Milligals = milligals.Milligals

@@ -117,7 +117,7 @@ fn slope_of(calibration: Calibration, observations: [Observation], drift: Drift)
 
   match drift {
     :uncorrected => Slope { rise: 0, run: 1 }
-    :per_hour(rate) => Slope { rise: i128(rate.units) * 1_000_000_000, run: 1h.micros() }
+    :per_hour(rate) => Slope { rise: in_exact_units(rate.units), run: 1h.micros() }
     :from_closure => {
       first = observations[0]
       last = observations[observations.size - 1]

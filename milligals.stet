@@ -4,6 +4,9 @@
 // one in the last of them.
 pub const exact_places = 18
 
+// The numbers that come in have nine places, so their `units` are billionths.
+pub const exact_units_per_billionth = 1_000_000_000
+
 pub type Places = Int where 0 <= it <= exact_places
 
 // A reported value, which is `units / 10^places` mGal. Nothing rounds one of these, so a value
@@ -32,6 +35,8 @@ pub data Unrounded { whole: i128, part: Int = 0, parts: Int = 1 }
 
 // The bound leaves room to add two, or to round two and subtract them.
 pub type UnroundedValue = Unrounded where -(1 << 124) <= it.whole <= 1 << 124
+
+pub fn in_exact_units(billionths: Int) -> i128 { i128(billionths) * exact_units_per_billionth }
 
 pub fn Unrounded.is_below(self, other: Unrounded) -> Bool {
   claim result == @fraction().is_below(other.fraction())

@@ -179,5 +179,3 @@ fn corrected(calibration: Calibration, observation: SurveyObservation) -> Survey
 
   calibration.exact_at(observation.reading) + in_exact_units(observation.correction.units)
 }
-
-fn in_exact_units(billionths: Int) -> i128 { i128(billionths) * 1_000_000_000 }

@@ -2,7 +2,7 @@
 
 import u128
 import ./milligals {
-  Milligals, Places, Unrounded, exact_units_per_billionth, in_exact_units, is_rounded,
+  ExactReading, Milligals, Places, Unrounded, exact_units_per_billionth, in_exact_units, is_rounded,
 }
 
 // Each number that comes in has up to nine digits on either side of the point. That leaves room in
@@ -23,9 +23,6 @@ pub type Factor = FactorNumber where -1_000_000_000 < it < 1_000_000_000
 
 // How far a printed base may be from the one that's worked out, in mGal.
 pub type Allowance = AllowanceNumber where 0 <= it < 1_000_000_000
-
-// A converted reading in exact units. The bound follows from Counter, Base and Factor.
-pub type ExactValue = i128 where -(1 << 120) <= it <= 1 << 120
 
 // A row of the table. It runs from its start to the next row's.
 pub data Interval { start: Counter, base: Base, factor: Factor }
@@ -178,7 +175,7 @@ internal fn Calibration.check_covers(self, reading: Counter) fails OutsideTable 
 }
 
 // Returns a reading's value in exact units.
-internal fn Calibration.exact_at(self, reading: Counter) -> ExactValue {
+internal fn Calibration.exact_at(self, reading: Counter) -> ExactReading {
   proved require @covers(reading)
   claim result == @value_at(reading)
 
@@ -224,7 +221,7 @@ fn work_out_base(below: Interval, row: Interval, allowance: Allowance) -> Base f
 }
 
 // Checks what's printed for a boundary against the exact value there.
-fn check_printed(boundary: Counter, exact: ExactValue, printed: Base, allowance: Allowance)
+fn check_printed(boundary: Counter, exact: ExactReading, printed: Base, allowance: Allowance)
     fails BaseError {
   miss = exact - in_exact_units(printed.units)
   if max(miss, -miss) > in_exact_units(allowance.units) {
@@ -234,7 +231,7 @@ fn check_printed(boundary: Counter, exact: ExactValue, printed: Base, allowance:
 }
 
 // Returns the value that this interval gives to a reading, in exact units.
-fn Interval.exact_at(self, reading: Counter) -> ExactValue {
+fn Interval.exact_at(self, reading: Counter) -> ExactReading {
   require @factor > 0, @start <= reading
   claim result == @line_at(reading)
 

@@ -19,9 +19,10 @@ must terminate
 import decimal
 import ./calibration as tables
 import ./milligals {
-  Fraction, Unrounded, UnroundedValue, in_exact_units, is_halfway, round_halfway,
+  ExactAdjusted, Fraction, RoundedValue, Unrounded, UnroundedValue, change, in_exact_units,
+  is_halfway, round_halfway, rounded,
 }
-import ./slope { Slope, StationValue }
+import ./slope { Slope }
 
 pub type Milligals = milligals.Milligals
 pub type Places = milligals.Places

@@ -100,14 +100,14 @@ fn station_value(
   drift: Drift,
   at: Size,
   places: Places,
-) -> StationValue {
+) -> RoundedValue {
   proved require at < observations.size, can_reduce(calibration, observations, drift)
   claim result.places == places
   claim is_station_value(result, calibration, observations, drift, at)
 
   exact = calibration.exact_at(observations[at].reading)
   elapsed = (observations[at].time - observations[0].time).micros()
-  slope_of(calibration, observations, drift).correct(exact, elapsed, places)
+  rounded(slope_of(calibration, observations, drift).remove_from(exact, elapsed), places)
 }
 
 fn slope_of(calibration: Calibration, observations: [Observation], drift: Drift) -> Slope {

@@ -33,8 +33,25 @@ pub Milligals is Shown {
 pub data Unrounded { whole: i128, part: Int = 0, parts: Int = 1 }
   where 0 <= part < parts, whole < i128.max_value()
 
-// The bound leaves room to add two, or to round two and subtract them.
-pub type UnroundedValue = Unrounded where -(1 << 124) <= it.whole <= 1 << 124
+// These bounds keep every step from a reading to a result within 128 bits. Each follows from the
+// one above it, and the first from the ranges of Counter, Base and Factor.
+
+// A converted reading, in exact units.
+pub type ExactReading = i128 where -(1 << 120) <= it <= 1 << 120
+
+// An ExactReading plus a Correction, which may have a known Gravity taken off to make an offset.
+pub type ExactAdjusted = i128 where -(1 << 121) <= it <= 1 << 121
+
+// One ExactAdjusted less another. No drift is larger than this either.
+pub const max_exact_difference = 1 << 122
+pub type ExactDifference = i128 where -max_exact_difference <= it <= max_exact_difference
+
+// An ExactDifference less a drift. It leaves room to add two.
+pub const max_unrounded = 1 << 124
+pub type UnroundedValue = Unrounded where -max_unrounded <= it.whole <= max_unrounded
+
+// An UnroundedValue after it's rounded. It leaves room to subtract one from another.
+pub type RoundedValue = Milligals where -(1 << 125) <= it.units <= 1 << 125
 
 pub fn in_exact_units(billionths: Int) -> i128 { i128(billionths) * exact_units_per_billionth }
 
@@ -58,6 +75,17 @@ pub fn Unrounded.round(self, places: Places) -> Milligals {
   to_above = i128(step) * @parts - to_below
   rounds_up = to_above < to_below or (to_above == to_below and below % 2 != 0)
   Milligals { units: if rounds_up { below + 1 } else { below }, places }
+}
+
+// The same as `round`, for a value whose bound has to be kept.
+pub fn rounded(exact: UnroundedValue, places: Places) -> RoundedValue {
+  claim result.places == places and exact.fraction().rounds_to(result)
+
+  exact.round(places)
+}
+
+pub fn change(from: RoundedValue, to: RoundedValue) -> Milligals {
+  Milligals { units: to.units - from.units, places: to.places }
 }
 
 // Rounds the value that's exactly halfway between two others, half to even.

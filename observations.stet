@@ -52,12 +52,8 @@ fn outside_table_text(index: Size, station: Str, cause: OutsideTable) -> Text {
 
 // Differences are taken between the reported values. If each were rounded by itself, they wouldn't
 // add up.
-fn entry_at(station: Str, values: [StationValue], at: Size) -> Entry {
+fn entry_at(station: Str, values: [RoundedValue], at: Size) -> Entry {
   require at < values.size
 
   Entry { station, value: values[at], difference: change(values[max(at - 1, 0)], values[at]) }
-}
-
-fn change(from: StationValue, to: StationValue) -> Milligals {
-  Milligals { units: to.units - from.units, places: to.places }
 }

@@ -10,7 +10,7 @@ pub data SurveyStation { name: Text, visits: Size, gravity: Milligals, spread: M
 fn list_stations(
   observations: [SurveyObservation],
   gravities: [UnroundedValue],
-  values: [StationValue],
+  values: [RoundedValue],
   places: Places,
 ) -> List<SurveyStation> {
   proved require gravities.size == observations.size, are_rounded(values, gravities, places)
@@ -52,7 +52,7 @@ fn combine_visits(
   name: Str,
   visits: [Int],
   gravities: [UnroundedValue],
-  values: [StationValue],
+  values: [RoundedValue],
   places: Places,
 ) -> SurveyStation {
   proved require visits.size > 0, every at in visits { 0 <= at < gravities.size }

@@ -26,12 +26,8 @@ pub data Survey {
   stations: List<SurveyStation>,
 }
 
-// A corrected value, or an offset, in exact units. The bound follows from ExactValue, Correction
-// and Gravity.
-type SurveyValue = i128 where -(1 << 121) <= it <= 1 << 121
-
 // An observation at a known station. Its offset is its corrected value less the known gravity.
-type ControlVisit { index: Size, time: Moment, gravity: Gravity, offset: SurveyValue }
+type ControlVisit { index: Size, time: Moment, gravity: Gravity, offset: ExactAdjusted }
 
 // Works out the gravity at each observation. The first and last have to be at known stations, and
 // the meter's offset changes steadily with time from each visit to a known station to the next.
@@ -147,7 +143,7 @@ fn gravity_at(
 fn gravity_between(
   from: ControlVisit,
   to: ControlVisit,
-  value: SurveyValue,
+  value: ExactAdjusted,
   time: Moment,
 ) -> UnroundedValue {
   proved require from.time <= time <= to.time, from.time < to.time
@@ -155,12 +151,6 @@ fn gravity_between(
 
   drift = Slope { rise: to.offset - from.offset, run: (to.time - from.time).micros() }
   drift.remove_from(value - from.offset, (time - from.time).micros())
-}
-
-fn rounded(exact: UnroundedValue, places: Places) -> StationValue {
-  claim result.places == places and exact.fraction().rounds_to(result)
-
-  exact.round(places)
 }
 
 // The offsets are rounded before they're subtracted. If each stretch's misclosure were rounded by
@@ -174,7 +164,7 @@ fn misclosure_between(from: ControlVisit, to: ControlVisit, places: Places) -> M
   change(earlier, later)
 }
 
-fn corrected(calibration: Calibration, observation: SurveyObservation) -> SurveyValue {
+fn corrected(calibration: Calibration, observation: SurveyObservation) -> ExactAdjusted {
   proved require calibration.covers(observation.reading)
 
   calibration.exact_at(observation.reading) + in_exact_units(observation.correction.units)

@@ -1,3 +1,5 @@
+import ./tests/helpers { top_reading, widest_meter, widest_row }
+
 // The first rows of a table like a LaCoste & Romberg meter's.
 fn rows() -> List<Interval> {
   [
@@ -85,23 +87,17 @@ test "a wrong factor or order is named before a wrong boundary that's lower" {
 }
 
 test "an error prints every digit of its numbers" {
-  top: Counter = 999_999_999.999999999
-  first = Interval {
-    start: 0.000000001,
-    base: 999_999_999.999999999,
-    factor: 999_999_999.999999999,
-  }
-
+  first = Interval { ..widest_row(), start: 0.000000001 }
   second = Interval { start: 999_999_999.999999998, base: -0.000000001, factor: 1 }
-  expect refusal([first, second], top)
+  expect refusal([first, second], top_reading)
     == "the intervals disagree at boundary 999999999.999999998: "
       + "the one below gives 1000000000999999995.999999999000000003 mGal, "
       + "and the one above gives -0.000000001 mGal"
-  expect refusal([second, first], top)
+  expect refusal([second, first], top_reading)
     == "the table goes from 999999999.999999998 to 0.000000001, which isn't higher"
-  expect refusal([Interval { ..second, factor: -999_999_999.999999999 }], top)
+  expect refusal([Interval { ..second, factor: -999_999_999.999999999 }], top_reading)
     == "the interval at 999999999.999999998 has a factor of -999999999.999999999, which isn't positive"
-  expect "{OutsideTable { reading: top, first: first.start, last: second.start }}"
+  expect "{OutsideTable { reading: top_reading, first: first.start, last: second.start }}"
     == "reading 999999999.999999999 is outside the table, "
       + "which covers 0.000000001 to 999999999.999999998"
 }
@@ -142,8 +138,5 @@ test "a value just under a tie isn't first rounded to the tie" {
 }
 
 test "the largest product is exact" {
-  widest = Interval { start: 0, base: 999_999_999.999999999, factor: 999_999_999.999999999 }
-  calibration = Calibration.new([widest], 999_999_999.999999999)
-  expect "{calibration.convert(999_999_999.999999999, 18)}"
-    == "1000000000999999997.999999999000000001"
+  expect "{widest_meter().convert(top_reading, 18)}" == "1000000000999999997.999999999000000001"
 }

@@ -1,9 +1,8 @@
 // Compares the package, as a user sees it, with the spec's arithmetic done in big integers.
 
 import big { Integer }
-import gravimeter { Base, Calibration, Counter, Drift, Factor, Interval, Observation, Places }
-
-const billion = 1_000_000_000
+import gravimeter { Base, Calibration, Counter, Drift, Interval, Observation, Places }
+import ./helpers { AnyFactor, SmallFactor, billion, earliest, latest, top_reading, widest_meter }
 
 // In units of 10^-18 mGal.
 fn model_value(intervals: [Interval], reading: Counter) -> Integer {
@@ -61,7 +60,6 @@ fn loop_of(stops: [(Moment, Counter)]) -> List<Observation> {
 }
 
 type Quarter = Int where 0 <= it <= 1600
-type SmallFactor = Factor where 0 < it < 10
 
 // Readings are in quarters of a unit and times in minutes, so boundaries and ties come up often.
 test "a day's loop matches the model" (
@@ -86,8 +84,6 @@ test "a day's loop matches the model" (
   expect matches_model(Calibration.new(intervals, 400), loop_of(stops), drift, places)
 }
 
-type AnyFactor = Factor where it > 0
-
 test "numbers and times of any size match the model" (
   base: Base,
   factor: AnyFactor,
@@ -95,17 +91,17 @@ test "numbers and times of any size match the model" (
   drift: Drift,
   places: Places,
 ) {
-  calibration = Calibration.new([Interval { start: 0, base, factor }], 999_999_999.999999999)
+  calibration = Calibration.new([Interval { start: 0, base, factor }], top_reading)
   expect matches_model(calibration, loop_of(stops), drift, places)
 }
 
 test "the largest numbers over the longest time match the model" {
-  top: Counter = 999_999_999.999999999
-  widest = Interval { start: 0, base: 999_999_999.999999999, factor: 999_999_999.999999999 }
-  earliest = Moment.checked_from_micros(-(1 << 59)) else panic("that's in range")
-  latest = Moment.checked_from_micros(1 << 59) else panic("that's in range")
-  visits = loop_of([(earliest, each(0, top)), (latest - 1us, each(0, top)), (latest, each(0, top))])
+  visits = loop_of([
+    (earliest(), each(0, top_reading)),
+    (latest() - 1us, each(0, top_reading)),
+    (latest(), each(0, top_reading)),
+  ])
   drift: Drift =
     each(:from_closure, :per_hour(999_999_999.999999999), :per_hour(-999_999_999.999999999))
-  expect matches_model(Calibration.new([widest], top), visits, drift, each(0, 3, 18))
+  expect matches_model(widest_meter(), visits, drift, each(0, 3, 18))
 }

@@ -2,8 +2,7 @@
 
 import big { Integer }
 import gravimeter { Allowance, Base, BaseError, Calibration, Counter, Factor, Interval }
-
-const billion = 1_000_000_000
+import ./helpers { AnyFactor, SmallFactor, billion, top_reading }
 
 // These are in units of 10^-18 mGal.
 fn exact(units: Int) -> Integer { Integer.from_int(units).mul_int(billion) }
@@ -76,7 +75,6 @@ fn rounded(value: Integer, step: Base) -> Base {
 type Halves = Int where 1 <= it <= 4
 type Slip = Int where -2 <= it <= 2
 type SmallBase = Base where -1000 < it < 1000
-type SmallFactor = Factor where 0 < it < 10
 type SmallAllowance = Allowance where it <= 0.000000003
 
 // Widths are in halves of a unit, and bases slip in their ninth place, so each fault comes up
@@ -104,8 +102,7 @@ test "a table that's nearly right matches the model" (
   expect (some(Calibration.from_printed(rows, last, 0).intervals) catch _ { none }) == strict
 }
 
-type Start = Counter where it < 999_999_999.999999999
-type AnyFactor = Factor where it > 0
+type Start = Counter where it < top_reading
 
 test "numbers of any size match the model" (
   drawn: [(Start, Base, AnyFactor); 3],
@@ -115,7 +112,7 @@ test "numbers of any size match the model" (
   var rows = drawn.map(((start, base, factor)) => Interval { start, base, factor })
   rows.sort_by(row => row.start)
   rows.dedup_by(row => row.start)
-  end: Counter = 999_999_999.999999999
+  end = top_reading
   end_value = each(none, some(drawn_end_value))
   expect outcome(rows, end, allowance, end_value) == model_outcome(rows, end, allowance, end_value)
 }

@@ -1,15 +1,7 @@
 // Tables as their makers print them, with rounded bases.
 
-import gravimeter {
-  Allowance, Base, BoundaryMismatch, Calibration, Counter, Factor, Interval, Milligals, Observation,
-}
-
-fn row(start: Counter, base: Base, factor: Factor) -> Interval { Interval { start, base, factor } }
-
-// It ends at 2300.
-fn printed() -> List<Interval> {
-  [row(2000, 2046.90, 1.02345), row(2100, 2149.24, 1.02331), row(2200, 2251.58, 1.02318)]
-}
+import gravimeter { Allowance, Base, BoundaryMismatch, Calibration, Counter, Interval, Milligals }
+import ./helpers { as_loop, printed_table, row, seen, top_base, top_reading, widest_row }
 
 fn refusal(rows: [Interval], end: Counter, allowance: Allowance, end_value: Base? = none) -> Text {
   _ = Calibration.from_printed(rows, end, allowance, end_value) catch e { return "{e}" }
@@ -27,7 +19,7 @@ fn unfit(boundary: Str, worked_out: Str) -> Text {
 }
 
 test "a printed table is accepted, and its rows show the worked-out bases" {
-  calibration = Calibration.from_printed(printed(), 2300, 0.005)
+  calibration = Calibration.from_printed(printed_table(), 2300, 0.005)
   expect calibration.intervals
     == [row(2000, 2046.9, 1.02345), row(2100, 2149.245, 1.02331), row(2200, 2251.576, 1.02318)]
   expect calibration.end == 2300
@@ -37,12 +29,9 @@ test "a printed table is accepted, and its rows show the worked-out bases" {
 }
 
 test "a loop is reduced through a printed table" {
-  observations = [
-    Observation { station: "Base", time: Moment.epoch() + 8h, reading: 2090 },
-    Observation { station: "Ridge", time: Moment.epoch() + 8h + 30m, reading: 2210.5 },
-    Observation { station: "Base", time: Moment.epoch() + 9h, reading: 2090.02 },
-  ]
-  calibration = Calibration.from_printed(printed(), 2300, 0.005)
+  observations =
+    as_loop([seen("Base", 8h, 2090), seen("Ridge", 8h + 30m, 2210.5), seen("Base", 9h, 2090.02)])
+  calibration = Calibration.from_printed(printed_table(), 2300, 0.005)
   ledger = gravimeter.reduce_loop(calibration, observations, :per_hour(0.015), 3)
   expect ledger.entries.map(entry => "{entry.value}") == ["2139.010", "2262.312", "2139.016"]
   expect ledger.entries.map(entry => "{entry.difference}") == ["0.000", "123.302", "-123.296"]
@@ -50,18 +39,19 @@ test "a loop is reduced through a printed table" {
 }
 
 test "a printed base may be below its worked-out one by the allowance, and no more" {
-  expect refusal(printed(), 2300, each(0.004999999, 0)) == beyond("2100", "2149.245", "2149.24")
+  expect refusal(printed_table(), 2300, each(0.004999999, 0))
+    == beyond("2100", "2149.245", "2149.24")
 }
 
 test "a printed base may be above its worked-out one by the allowance, and no more" {
-  var rows = printed()
+  var rows = printed_table()
   rows[1].base = 2149.25
   expect refusal(rows, 2300, 0.005) == "accepted"
   expect refusal(rows, 2300, 0.004999999) == beyond("2100", "2149.245", "2149.25")
 }
 
 test "Calibration.new still rejects a printed table" {
-  expect Calibration.new(printed(), 2300) fails :boundary_mismatch(BoundaryMismatch {
+  expect Calibration.new(printed_table(), 2300) fails :boundary_mismatch(BoundaryMismatch {
     boundary: 2100,
     from_below: Milligals { units: 2_149_245_000_000_000_000_000, places: 18 },
     from_above: Milligals { units: 2_149_240_000_000_000_000_000, places: 18 },
@@ -69,7 +59,7 @@ test "Calibration.new still rejects a printed table" {
 }
 
 test "a mistyped base is caught" {
-  var rows = printed()
+  var rows = printed_table()
   rows[2].base = 2215.58
   expect Calibration.from_printed(rows, 2300, 0.01) fails :beyond_allowance(2200, _, 2215.58)
   expect refusal(rows, 2300, 0.01) == beyond("2200", "2251.576", "2215.58")
@@ -78,7 +68,7 @@ test "a mistyped base is caught" {
 test "the rows' factors and order are checked before any base" {
   expect Calibration.from_printed([], 2300, 0.01) fails :empty
 
-  var rows = printed()
+  var rows = printed_table()
   rows[1].base = 2194.24
   expect refusal(rows, 2200, 0.01) == "the table goes from 2200 to 2200, which isn't higher"
   rows[2].factor = 0
@@ -123,54 +113,52 @@ test "a table of one row is used as given, though its end's value wouldn't fit i
 }
 
 test "the largest numbers are compared and reported exactly" {
-  top: Counter = 999_999_999.999999999
   most: Allowance = 999_999_999.999999999
-  widest = row(0.000000001, 999_999_999.999999999, 999_999_999.999999999)
-  expect refusal([widest, row(999_999_999.999999998, -999_999_999.999999999, 1)], top, most)
-    == beyond(
-      "999999999.999999998",
-      "1000000000999999995.999999999000000003",
-      "-999999999.999999999",
-    )
-  expect refusal([widest, row(1.000000001, 999_999_999.999999999, 1)], top, most)
+  widest = Interval { ..widest_row(), start: 0.000000001 }
+  expect refusal([widest, row(999_999_999.999999998, -top_base, 1)], top_reading, most) == beyond(
+    "999999999.999999998",
+    "1000000000999999995.999999999000000003",
+    "-999999999.999999999",
+  )
+  expect refusal([widest, row(1.000000001, top_base, 1)], top_reading, most)
     == unfit("1.000000001", "1999999999.999999998")
 }
 
 test "an end value within the allowance is accepted, and changes nothing" {
   end_value: Base = each(2353.89, 2353.889, 2353.899)
-  calibration = Calibration.from_printed(printed(), 2300, 0.005, end_value)
+  calibration = Calibration.from_printed(printed_table(), 2300, 0.005, end_value)
   expect "{calibration.convert(2300, 3)}" == "2353.894"
-  expect calibration == Calibration.from_printed(printed(), 2300, 0.005)
+  expect calibration == Calibration.from_printed(printed_table(), 2300, 0.005)
 }
 
 test "an end value may miss by the allowance in either direction, and no more" {
-  expect refusal(printed(), 2300, 0.005, 2353.888999999)
+  expect refusal(printed_table(), 2300, 0.005, 2353.888999999)
     == beyond("2300", "2353.894", "2353.888999999")
-  expect refusal(printed(), 2300, 0.005, 2353.899000001)
+  expect refusal(printed_table(), 2300, 0.005, 2353.899000001)
     == beyond("2300", "2353.894", "2353.899000001")
 }
 
 test "only an end value catches a mistyped last factor" {
-  var rows = printed()
+  var rows = printed_table()
   rows[2].factor = 1.20318
   expect refusal(rows, 2300, 0.005, 2353.89) == beyond("2300", "2371.894", "2353.89")
   expect refusal(rows, 2300, 0.005) == "accepted"
 }
 
 test "only an end value catches a mistyped end" {
-  expect refusal(printed(), 23000, 0.005, 2353.89) == beyond("23000", "23533.72", "2353.89")
-  expect refusal(printed(), 23000, 0.005) == "accepted"
+  expect refusal(printed_table(), 23000, 0.005, 2353.89) == beyond("23000", "23533.72", "2353.89")
+  expect refusal(printed_table(), 23000, 0.005) == "accepted"
 }
 
 test "an end value can catch an earlier factor that the next base lets through" {
-  var rows = printed()
+  var rows = printed_table()
   rows[1].factor = 1.02339
   expect refusal(rows, 2300, 0.005, 2353.89) == beyond("2300", "2353.902", "2353.89")
   expect refusal(rows, 2300, 0.005) == "accepted"
 }
 
 test "the end value is checked last" {
-  var rows = printed()
+  var rows = printed_table()
   rows[2].factor = 1.20318
   rows[1].base = 2149.42
   expect refusal(rows, 2300, 0.005, 2353.89) == beyond("2100", "2149.245", "2149.42")
@@ -189,11 +177,9 @@ test "the exact value at the end may have more places than a base" {
 test "the exact value at the end may be larger than a base" {
   expect refusal([row(0, 999_999_999, 1)], 1, 0.001, 999_999_999.999) == "accepted"
 
-  widest = row(0, 999_999_999.999999999, 999_999_999.999999999)
-  expect refusal([widest], 999_999_999.999999999, 999_999_999.999999999, -999_999_999.999999999)
-    == beyond(
-      "999999999.999999999",
-      "1000000000999999997.999999999000000001",
-      "-999999999.999999999",
-    )
+  expect refusal([widest_row()], top_reading, 999_999_999.999999999, -top_base) == beyond(
+    "999999999.999999999",
+    "1000000000999999997.999999999000000001",
+    "-999999999.999999999",
+  )
 }

@@ -1,14 +1,7 @@
 // Surveys that are tied to known stations.
 
-import gravimeter {
-  Calibration, Correction, Counter, Gravity, Interval, KnownStation, Survey, SurveyObservation,
-  reduce_survey,
-}
-
-// One milligal to each counter unit, so that a test's values can be read off its readings.
-fn unit_meter() -> Calibration {
-  Calibration.new([Interval { start: 0, base: 0, factor: 1 }], 1000)
-}
+import gravimeter { Calibration, Gravity, KnownStation, Survey, SurveyObservation, reduce_survey }
+import ./helpers { printed_table, seen, top_reading, unit_meter, widest_meter }
 
 fn network() -> List<KnownStation> {
   [
@@ -16,15 +9,6 @@ fn network() -> List<KnownStation> {
     KnownStation { name: "B", gravity: 150 },
     KnownStation { name: "C", gravity: -7 },
   ]
-}
-
-fn seen(
-  station: Str,
-  clock: Duration,
-  reading: Counter,
-  correction: Correction = 0,
-) -> SurveyObservation {
-  SurveyObservation { station, time: Moment.epoch() + clock, reading, correction }
 }
 
 fn gravities(survey: Survey) -> List<Text> { survey.entries.map(entry => "{entry.value}") }
@@ -44,12 +28,7 @@ fn refusal(known: [KnownStation], observations: [SurveyObservation]) -> Text {
 }
 
 test "a day with corrections and a midday visit to the base gives gravities" {
-  printed = [
-    Interval { start: 2000, base: 2046.90, factor: 1.02345 },
-    Interval { start: 2100, base: 2149.24, factor: 1.02331 },
-    Interval { start: 2200, base: 2251.58, factor: 1.02318 },
-  ]
-  calibration = Calibration.from_printed(printed, 2300, 0.005)
+  calibration = Calibration.from_printed(printed_table(), 2300, 0.005)
   known = [KnownStation { name: "Base", gravity: 979_812.345 }]
   observations = [
     seen("Base", 8h, 2090, 0.02),
@@ -161,7 +140,6 @@ test "a mistyped gravity shows in each stretch that joins its station to another
 }
 
 test "the largest numbers are reduced exactly" {
-  widest = Interval { start: 0, base: 0, factor: 999_999_999.999999999 }
   known = [
     KnownStation { name: "A", gravity: 999_999_999.999999999 },
     KnownStation { name: "B", gravity: -999_999_999.999999999 },
@@ -169,9 +147,9 @@ test "the largest numbers are reduced exactly" {
   observations = [
     seen("A", 8h, 0, -999_999_999.999999999),
     seen("X", 9h, 0),
-    seen("B", 11h, 999_999_999.999999999, 999_999_999.999999999),
+    seen("B", 11h, top_reading, 999_999_999.999999999),
   ]
-  survey = reduce_survey(Calibration.new([widest], 999_999_999.999999999), known, observations, 18)
+  survey = reduce_survey(widest_meter(base: 0), known, observations, 18)
   expect gravities(survey) == [
     "999999999.999999999000000000",
     "-333333332666666666.000000000666666667",
@@ -271,15 +249,14 @@ test "stations are listed by their exact names, in the order of first visits" {
 }
 
 test "a station with the largest numbers is listed exactly" {
-  widest = Interval { start: 0, base: 0, factor: 999_999_999.999999999 }
   known = [KnownStation { name: "A", gravity: 999_999_999.999999999 }]
   observations = [
     seen("A", 8h, 0, -999_999_999.999999999),
-    seen("X", 9h, 999_999_999.999999999, 999_999_999.999999999),
+    seen("X", 9h, top_reading, 999_999_999.999999999),
     seen("X", 10h, 0, -999_999_999.999999999),
     seen("A", 11h, 0, -999_999_999.999999999),
   ]
-  survey = reduce_survey(Calibration.new([widest], 999_999_999.999999999), known, observations, 18)
+  survey = reduce_survey(widest_meter(base: 0), known, observations, 18)
   expect stations(survey) == [
     "A, 2, 999999999.999999999000000000, 0.000000000000000000",
     "X, 2, 500000001999999998.999999998000000000, 1000000001999999997.999999998000000001",

@@ -2,11 +2,10 @@
 
 import big { Integer }
 import gravimeter {
-  Base, Calibration, Correction, Counter, Factor, Gravity, Interval, KnownStation, Milligals,
-  OutsideTable, Places, SurveyError, SurveyObservation, SurveyStation,
+  Base, Calibration, Correction, Counter, Gravity, Interval, KnownStation, Milligals, OutsideTable,
+  Places, SurveyError, SurveyObservation, SurveyStation,
 }
-
-const billion = 1_000_000_000
+import ./helpers { AnyFactor, billion, earliest, latest, top_factor, top_reading, top_units }
 
 // A survey's inputs. Its table has one row.
 data Season {
@@ -201,7 +200,6 @@ fn matches_model(season: Season, places: Places) -> Bool {
 
 type Place = base | pier | ridge | quarry
 type Few = Int where 0 <= it <= 5
-type AnyFactor = Factor where it > 0
 
 data Stop { place: Place, time: Moment, reading: Counter, correction: Correction }
 
@@ -222,7 +220,7 @@ fn tied_season(base: Base, factor: AnyFactor, gravities: [Gravity; 2], stops: [S
     KnownStation { name: "base", gravity: gravities[0] },
     KnownStation { name: "pier", gravity: gravities[1] },
   ]
-  Season { row: Interval { start: 0, base, factor }, end: 999_999_999.999999999, known, seen }
+  Season { row: Interval { start: 0, base, factor }, end: top_reading, known, seen }
 }
 
 test "surveys with numbers and times of any size match the model" (
@@ -312,45 +310,47 @@ test "surveys with names that nearly match get the model's answer" (
   expect matches_model(Season { row, end: 4, known, seen }, 3)
 }
 
+// `most` is the base and one known gravity, in billionths. The other gravity is its opposite.
+fn largest_season(most: Int, stops: [Stop]) -> Season {
+  tied_season(Base.units(most), top_factor, [Gravity.units(-most), Gravity.units(most)], stops)
+}
+
 test "the largest numbers over the longest time match the model" {
-  top: Counter = 999_999_999.999999999
-  most = 999_999_999_999_999_999 * each(-1, 1)
-  earliest = Moment.checked_from_micros(-(1 << 59)) else panic("that's in range")
-  latest = Moment.checked_from_micros(1 << 59) else panic("that's in range")
+  most = top_units * each(-1, 1)
   stops = [
     Stop {
       place: :base,
-      time: earliest,
-      reading: each(0, top),
+      time: earliest(),
+      reading: each(0, top_reading),
       correction: Correction.units(most),
     },
     Stop {
       place: :ridge,
-      time: each(earliest + 1us, latest - 1us),
-      reading: each(0, top),
+      time: each(earliest() + 1us, latest() - 1us),
+      reading: each(0, top_reading),
       correction: Correction.units(-most),
     },
-    Stop { place: :pier, time: latest, reading: each(0, top), correction: Correction.units(-most) },
+    Stop {
+      place: :pier,
+      time: latest(),
+      reading: each(0, top_reading),
+      correction: Correction.units(-most),
+    },
   ]
-  gravities = [Gravity.units(-most), Gravity.units(most)]
-  season = tied_season(Base.units(most), 999_999_999.999999999, gravities, stops)
+  season = largest_season(most, stops)
   expect season.fault() is none and matches_model(season, each(0, 3, 18))
 }
 
 test "a station with the largest numbers in two of the longest stretches matches the model" {
-  top: Counter = 999_999_999.999999999
-  most = 999_999_999_999_999_999 * each(-1, 1)
-  earliest = Moment.checked_from_micros(-(1 << 59)) else panic("that's in range")
-  latest = Moment.checked_from_micros(1 << 59) else panic("that's in range")
+  most = top_units * each(-1, 1)
   correction = Correction.units(most)
   stops = [
-    Stop { place: :base, time: earliest, reading: each(0, top), correction },
-    Stop { place: :ridge, time: earliest + 1us, reading: each(0, top), correction },
-    Stop { place: :pier, time: Moment.epoch() + 1us, reading: each(0, top), correction: 0 },
-    Stop { place: :ridge, time: latest - 1us, reading: each(0, top), correction },
-    Stop { place: :base, time: latest, reading: each(0, top), correction },
+    Stop { place: :base, time: earliest(), reading: each(0, top_reading), correction },
+    Stop { place: :ridge, time: earliest() + 1us, reading: each(0, top_reading), correction },
+    Stop { place: :pier, time: Moment.epoch() + 1us, reading: each(0, top_reading), correction: 0 },
+    Stop { place: :ridge, time: latest() - 1us, reading: each(0, top_reading), correction },
+    Stop { place: :base, time: latest(), reading: each(0, top_reading), correction },
   ]
-  gravities = [Gravity.units(-most), Gravity.units(most)]
-  season = tied_season(Base.units(most), 999_999_999.999999999, gravities, stops)
+  season = largest_season(most, stops)
   expect season.fault() is none and matches_model(season, each(0, 18))
 }

@@ -54,6 +54,56 @@ fn timed_survey(
   survey
 }
 
+fn check_season(calibration: Calibration, known: [KnownStation], stretch_length: Int) {
+  observations = season(stretch_length)
+  survey = timed_survey(calibration, known, observations)
+  check_stretches(survey, stretch_length)
+  check_entries(survey)
+  check_stations(survey, observations)
+}
+
+fn check_stretches(survey: Survey, stretch_length: Int) {
+  if survey.stretches.size != (observation_count - 1).ceil_div(stretch_length) {
+    panic("the number of stretches is wrong")
+  }
+
+  if survey.misclosure.units != (observation_count - 1) * 1000 { panic("the misclosure is wrong") }
+}
+
+fn check_entries(survey: Survey) {
+  for at in 0..observation_count {
+    if survey.entries[at].value.units != gravity_at(at) * 1000 { panic("a gravity is wrong") }
+  }
+}
+
+fn check_stations(survey: Survey, observations: [SurveyObservation]) {
+  var expected = Map<Text, (Int, Int)>()
+  for at, observation in observations {
+    expected.get_or_insert(observation.station, (0, gravity_at(at))).0 += 1
+  }
+
+  if survey.stations.size != expected.size { panic("the number of stations is wrong") }
+  for at, entry in expected.entry_list() {
+    (visits, gravity) = entry.value
+    station = survey.stations[at]
+    if station.name != entry.key or station.visits != visits { panic("a station is wrong") }
+    if station.gravity.units != gravity * 1000 or station.spread.units != 0 {
+      panic("a station's gravity or spread is wrong")
+    }
+  }
+}
+
+fn check_medians(calibration: Calibration, known: [KnownStation], station_count: Int) {
+  visits = observation_count / station_count
+  survey = timed_survey(calibration, known, revisits(station_count, visits))
+  if survey.stations.size != station_count + 1 { panic("the number of stations is wrong") }
+  for at, station in survey.stations[1..] {
+    if station.name != "Station {at}" or station.visits != visits { panic("a station is wrong") }
+    if station.gravity.units != (visits - 1) * 500 { panic("a median is wrong") }
+    if station.spread.units != (visits - 1) * 1000 { panic("a spread is wrong") }
+  }
+}
+
 // Every name before the misspelled one is different, and has to be looked up.
 fn check_late_misspelling(calibration: Calibration, known: [KnownStation]) {
   var observations = season(observation_count)
@@ -77,47 +127,7 @@ fn main() {
   known =
     List.filled_by(known_count, at => KnownStation { name: "Benchmark {at}", gravity: Gravity(at) })
 
-  for stretch_length in [1, 2, 1000, observation_count] {
-    observations = season(stretch_length)
-    survey = timed_survey(calibration, known, observations)
-    if survey.stretches.size != (observation_count - 1).ceil_div(stretch_length) {
-      panic("the number of stretches is wrong")
-    }
-
-    if survey.misclosure.units != (observation_count - 1) * 1000 {
-      panic("the misclosure is wrong")
-    }
-
-    for at in 0..observation_count {
-      if survey.entries[at].value.units != gravity_at(at) * 1000 { panic("a gravity is wrong") }
-    }
-
-    var expected = Map<Text, (Int, Int)>()
-    for at, observation in observations {
-      expected.get_or_insert(observation.station, (0, gravity_at(at))).0 += 1
-    }
-
-    if survey.stations.size != expected.size { panic("the number of stations is wrong") }
-    for at, entry in expected.entry_list() {
-      (visits, gravity) = entry.value
-      station = survey.stations[at]
-      if station.name != entry.key or station.visits != visits { panic("a station is wrong") }
-      if station.gravity.units != gravity * 1000 or station.spread.units != 0 {
-        panic("a station's gravity or spread is wrong")
-      }
-    }
-  }
-
-  for station_count in [1, 4, 1000] {
-    visits = observation_count / station_count
-    survey = timed_survey(calibration, known, revisits(station_count, visits))
-    if survey.stations.size != station_count + 1 { panic("the number of stations is wrong") }
-    for at, station in survey.stations[1..] {
-      if station.name != "Station {at}" or station.visits != visits { panic("a station is wrong") }
-      if station.gravity.units != (visits - 1) * 500 { panic("a median is wrong") }
-      if station.spread.units != (visits - 1) * 1000 { panic("a spread is wrong") }
-    }
-  }
-
+  for length in [1, 2, 1000, observation_count] { check_season(calibration, known, length) }
+  for station_count in [1, 4, 1000] { check_medians(calibration, known, station_count) }
   check_late_misspelling(calibration, known)
 }

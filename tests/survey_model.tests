@@ -8,22 +8,22 @@ import gravimeter {
 import ./helpers { AnyFactor, billion, earliest, latest, top_factor, top_reading, top_units }
 
 // A survey's inputs. Its table has one row.
-data Season {
+data Inputs {
   row: Interval,
   end: Counter,
   known: List<KnownStation>,
   seen: List<SurveyObservation>,
 }
 
-fn Season.known_gravity(self, at: Size) -> Gravity? {
+fn Inputs.known_gravity(self, at: Size) -> Gravity? {
   @known.first_where(station => station.name == @seen[at].station)?.gravity
 }
 
-fn Season.controls(self) -> List<Size> {
+fn Inputs.controls(self) -> List<Size> {
   List.filled_by(@seen.size, at => Size(at)).filter(at => @known_gravity(at) is not none)
 }
 
-fn Season.fault(self) -> SurveyError? {
+fn Inputs.fault(self) -> SurveyError? {
   for at, station in @known {
     if @known[..at].any(other => other.name == station.name) { return :listed_twice(station.name) }
   }
@@ -72,20 +72,20 @@ fn folded(name: Str) -> List<u8> {
 }
 
 // For a control visit, both are that visit.
-fn Season.controls_around(self, at: Size) -> (Size, Size) {
+fn Inputs.controls_around(self, at: Size) -> (Size, Size) {
   from = @controls().filter(control => control <= at).max() else panic("the first is known")
   to = @controls().filter(control => control >= at).min() else panic("the last is known")
   (from, to)
 }
 
 // In units of 10^-18 mGal.
-fn Season.corrected(self, at: Size) -> Integer {
+fn Inputs.corrected(self, at: Size) -> Integer {
   Integer.from_int(@seen[at].reading.units - @row.start.units)
     .mul_int(@row.factor.units)
     .add(Integer.from_int(@row.base.units + @seen[at].correction.units).mul_int(billion))
 }
 
-fn Season.offset(self, at: Size) -> Integer {
+fn Inputs.offset(self, at: Size) -> Integer {
   gravity = @known_gravity(at) else panic("only a control visit has an offset")
   @corrected(at).sub(Integer.from_int(gravity.units).mul_int(billion))
 }
@@ -94,7 +94,7 @@ fn Season.offset(self, at: Size) -> Integer {
 data Ratio { numerator: Integer, denominator: Int }
 
 // The offset is a mean of the two around it, each weighted by the time to the other.
-fn Season.exact_gravity(self, at: Size) -> Ratio {
+fn Inputs.exact_gravity(self, at: Size) -> Ratio {
   (from, to) = @controls_around(at)
   if from == to {
     return Ratio { numerator: @corrected(at).sub(@offset(at)), denominator: 1 }
@@ -109,20 +109,20 @@ fn Season.exact_gravity(self, at: Size) -> Ratio {
   }
 }
 
-fn Season.gravity(self, at: Size, places: Places) -> Integer {
+fn Inputs.gravity(self, at: Size, places: Places) -> Integer {
   exact = @exact_gravity(at)
   rounded(exact.numerator, exact.denominator, places)
 }
 
 // In the order of first visits.
-fn Season.names(self) -> List<Text> {
+fn Inputs.names(self) -> List<Text> {
   var names = List<Text>()
   for visit in @seen { names.push_unique(visit.station) }
   names
 }
 
 // Puts the visits' exact gravities over one denominator, so that they can be sorted as integers.
-fn Season.median(self, visits: [Size], places: Places) -> Integer {
+fn Inputs.median(self, visits: [Size], places: Places) -> Integer {
   var common = Integer.from_int(1), numerators = List<Integer>()
   for at in visits {
     exact = @exact_gravity(at)
@@ -143,7 +143,7 @@ fn Season.median(self, visits: [Size], places: Places) -> Integer {
   median else panic("no denominator is zero")
 }
 
-fn Season.has_station(self, station: SurveyStation, places: Places) -> Bool {
+fn Inputs.has_station(self, station: SurveyStation, places: Places) -> Bool {
   visits =
     List.filled_by(@seen.size, at => Size(at)).filter(at => @seen[at].station == station.name)
   var entries = visits.map(at => @gravity(at, places))
@@ -153,7 +153,7 @@ fn Season.has_station(self, station: SurveyStation, places: Places) -> Bool {
     and is_exactly(station.spread, entries[entries.size - 1].sub(entries[0]), places)
 }
 
-fn Season.misclosure(self, from: Size, to: Size, places: Places) -> Integer {
+fn Inputs.misclosure(self, from: Size, to: Size, places: Places) -> Integer {
   rounded(@offset(to), 1, places).sub(rounded(@offset(from), 1, places))
 }
 
@@ -168,34 +168,34 @@ fn is_exactly(value: Milligals, units: Integer, places: Places) -> Bool {
   Integer.from_i128(value.units) == units and value.places == places
 }
 
-fn matches_model(season: Season, places: Places) -> Bool {
-  calibration = Calibration.new([season.row], season.end) catch _ { panic("the table is sound") }
-  survey = gravimeter.reduce_survey(calibration, season.known, season.seen, places) catch e {
-    return season.fault() == e
+fn matches_model(inputs: Inputs, places: Places) -> Bool {
+  calibration = Calibration.new([inputs.row], inputs.end) catch _ { panic("the table is sound") }
+  survey = gravimeter.reduce_survey(calibration, inputs.known, inputs.seen, places) catch e {
+    return inputs.fault() == e
   }
 
-  if season.fault() is not none { return false }
+  if inputs.fault() is not none { return false }
   for at, entry in survey.entries {
-    gravity = season.gravity(at, places)
-    difference = gravity.sub(season.gravity(max(at - 1, 0), places))
+    gravity = inputs.gravity(at, places)
+    difference = gravity.sub(inputs.gravity(max(at - 1, 0), places))
     if not is_exactly(entry.value, gravity, places) { return false }
     if not is_exactly(entry.difference, difference, places) { return false }
   }
 
-  controls = season.controls()
-  survey.entries.map(entry => entry.station) == season.seen.map(visit => visit.station)
+  controls = inputs.controls()
+  survey.entries.map(entry => entry.station) == inputs.seen.map(visit => visit.station)
     and survey.stretches.map(stretch => stretch.from) == controls[..controls.size - 1]
     and survey.stretches.map(stretch => stretch.to) == controls[1..]
     and survey.stretches.all(
       stretch => is_exactly(
         stretch.misclosure,
-        season.misclosure(stretch.from, stretch.to, places),
+        inputs.misclosure(stretch.from, stretch.to, places),
         places,
       )
     )
-    and is_exactly(survey.misclosure, season.misclosure(0, season.seen.size - 1, places), places)
-    and survey.stations.map(station => station.name) == season.names()
-    and survey.stations.all(station => season.has_station(station, places))
+    and is_exactly(survey.misclosure, inputs.misclosure(0, inputs.seen.size - 1, places), places)
+    and survey.stations.map(station => station.name) == inputs.names()
+    and survey.stations.all(station => inputs.has_station(station, places))
 }
 
 type Place = base | pier | ridge | quarry
@@ -204,7 +204,7 @@ type Few = Int where 0 <= it <= 5
 data Stop { place: Place, time: Moment, reading: Counter, correction: Correction }
 
 // Puts the stops in order of time, and moves the first and the last to known stations.
-fn tied_season(base: Base, factor: AnyFactor, gravities: [Gravity; 2], stops: [Stop]) -> Season {
+fn tied_inputs(base: Base, factor: AnyFactor, gravities: [Gravity; 2], stops: [Stop]) -> Inputs {
   var seen = stops.sorted_by(stop => stop.time).map(stop => SurveyObservation {
     station: stop.place.name,
     time: stop.time,
@@ -220,7 +220,7 @@ fn tied_season(base: Base, factor: AnyFactor, gravities: [Gravity; 2], stops: [S
     KnownStation { name: "base", gravity: gravities[0] },
     KnownStation { name: "pier", gravity: gravities[1] },
   ]
-  Season { row: Interval { start: 0, base, factor }, end: top_reading, known, seen }
+  Inputs { row: Interval { start: 0, base, factor }, end: top_reading, known, seen }
 }
 
 test "surveys with numbers and times of any size match the model" (
@@ -230,7 +230,7 @@ test "surveys with numbers and times of any size match the model" (
   stops: [Stop; 6],
   places: Places,
 ) {
-  expect matches_model(tied_season(base, factor, gravities, stops), places)
+  expect matches_model(tied_inputs(base, factor, gravities, stops), places)
 }
 
 fn quarters(count: Few) -> Int { count * billion / 4 }
@@ -248,7 +248,7 @@ test "surveys with ties and shared times match the model" (
   })
 
   known = [Gravity.units(quarters(gravities[0])), Gravity.units(quarters(gravities[1]))]
-  expect matches_model(tied_season(0, 1, known, stops), each(0, 1))
+  expect matches_model(tied_inputs(0, 1, known, stops), each(0, 1))
 }
 
 // Readings are a few units of the eighteenth place, and drift splits those into fractions. So the
@@ -266,7 +266,7 @@ test "stations whose visits differ by the smallest amounts match the model" (
     }
   })
 
-  expect matches_model(tied_season(0, 0.000000001, [0, 0], stops), each(17, 18))
+  expect matches_model(tied_inputs(0, 0.000000001, [0, 0], stops), each(17, 18))
 }
 
 // Most stations are known and times mostly rise, so that the later checks are reached too.
@@ -280,7 +280,7 @@ test "surveys with any faults get the model's error" (extra: Place, drawn: [(Pla
   })
 
   row = Interval { start: 1, base: 0, factor: 1 }
-  expect matches_model(Season { row, end: 4, known, seen }, 3)
+  expect matches_model(Inputs { row, end: 4, known, seen }, 3)
 }
 
 // Each pair after the letters is 32 apart too, as a capital and its small letter are.
@@ -307,12 +307,12 @@ test "surveys with names that nearly match get the model's answer" (
 
   seen.push(SurveyObservation { ..control, time })
   row = Interval { start: 1, base: 0, factor: 1 }
-  expect matches_model(Season { row, end: 4, known, seen }, 3)
+  expect matches_model(Inputs { row, end: 4, known, seen }, 3)
 }
 
 // `most` is the base and one known gravity, in billionths. The other gravity is its opposite.
-fn largest_season(most: Int, stops: [Stop]) -> Season {
-  tied_season(Base.units(most), top_factor, [Gravity.units(-most), Gravity.units(most)], stops)
+fn largest_inputs(most: Int, stops: [Stop]) -> Inputs {
+  tied_inputs(Base.units(most), top_factor, [Gravity.units(-most), Gravity.units(most)], stops)
 }
 
 test "the largest numbers over the longest time match the model" {
@@ -337,8 +337,8 @@ test "the largest numbers over the longest time match the model" {
       correction: Correction.units(-most),
     },
   ]
-  season = largest_season(most, stops)
-  expect season.fault() is none and matches_model(season, each(0, 3, 18))
+  inputs = largest_inputs(most, stops)
+  expect inputs.fault() is none and matches_model(inputs, each(0, 3, 18))
 }
 
 test "a station with the largest numbers in two of the longest stretches matches the model" {
@@ -351,6 +351,6 @@ test "a station with the largest numbers in two of the longest stretches matches
     Stop { place: :ridge, time: latest() - 1us, reading: each(0, top_reading), correction },
     Stop { place: :base, time: latest(), reading: each(0, top_reading), correction },
   ]
-  season = largest_season(most, stops)
-  expect season.fault() is none and matches_model(season, each(0, 18))
+  inputs = largest_inputs(most, stops)
+  expect inputs.fault() is none and matches_model(inputs, each(0, 18))
 }

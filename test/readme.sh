@@ -2,24 +2,14 @@
 # Puts each of README.md's examples in a new program that adds the package, as README.md says to.
 # Each has to be proved and released, and the released program has to print what it should.
 set -eu
-
-package=$PWD
-work=$(mktemp -d)
-trap 'rm -rf "$work"' EXIT
+. test/helpers.sh
 
 # Releases the README's example with this number, and compares what it prints with standard input.
 check_example() {
-  mkdir -p "$work/$1/src"
-  cd "$work/$1"
-  cat > expected
-  cp "$package/package.stet" .
+  cat > "$work/expected"
   awk -v wanted="$1" '/^```/ { inside = /stet/ && ++seen == wanted; next } inside' \
-    "$package/README.md" > src/main.stet
-  stet add "$package" survey/gravimeter
-  stet prove
-  stet release
-  out/main > printed
-  diff expected printed
+    README.md > "$work/example.stet"
+  check_release "$work/example.stet" "$work/expected"
 }
 
 if [ "$(grep -c '^```stet' README.md)" != 3 ]; then
@@ -41,4 +31,4 @@ check_example 2 <<'END'
 END
 
 # README.md shows what the survey prints.
-awk '/^```/ { inside = /text/; next } inside' "$package/README.md" | check_example 3
+awk '/^```/ { inside = /text/; next } inside' README.md | check_example 3

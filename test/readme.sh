@@ -1,34 +1,18 @@
 #!/bin/sh
-# Puts each of README.md's examples in a new program that adds the package, as README.md says to.
-# Each has to be proved and released, and the released program has to print what it should.
+# README.md's example has to be proved and released, and to print what README.md shows.
 set -eu
 . test/helpers.sh
 
-# Releases the README's example with this number, and compares what it prints with standard input.
-check_example() {
-  cat > "$work/expected"
-  awk -v wanted="$1" '/^```/ { inside = /stet/ && ++seen == wanted; next } inside' \
-    README.md > "$work/example.stet"
-  check_release "$work/example.stet" "$work/expected"
+# Prints README.md's block of code in this language.
+block() {
+  awk -v fence='```'"$1" '/^```/ { inside = $0 == fence; next } inside' README.md
 }
 
-if [ "$(grep -c '^```stet' README.md)" != 3 ]; then
+if [ "$(grep -c '^```stet' README.md)" != 1 ]; then
   echo "README.md has an example that isn't checked here" >&2
   exit 1
 fi
 
-check_example 1 <<'END'
-2159.990
-Base 2139.010 0.000
-Ridge 2159.982 20.972
-Base 2139.016 -20.966
-misclosure 0.006
-END
-
-check_example 2 <<'END'
-2149.245000000
-2353.894
-END
-
-# README.md shows what the survey prints.
-awk '/^```/ { inside = /text/; next } inside' README.md | check_example 3
+block stet > "$work/example.stet"
+block text > "$work/expected"
+check_release "$work/example.stet" "$work/expected"

@@ -1,0 +1,2 @@
+2149.245000000
+2353.894

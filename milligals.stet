@@ -133,7 +133,7 @@ pub spec fn rounded_units(exact: Int, places: Places) -> Int {
     if value.places == places { is_rounded(value, exact, 1) == (value.units == result) }
   }
 
-  step = Int(10).power(exact_places - places)
+  step = Int(10).power(18 - places)
   below = exact.floor_div(step)
   twice_over = 2 * (exact - below * step)
   if twice_over > step or (twice_over == step and below % 2 != 0) { below + 1 } else { below }

@@ -102,7 +102,6 @@ fn check_stretches(
   for to in 1..observations.size {
     invariant 0 <= from < to and is_control(known, observations[from])
     invariant every i in from + 1..to { not is_control(known, observations[i]) }
-    invariant stretches_take_time(known, observations, to)
 
     if not gravities.has(observations[to].station) { continue }
     if observations[from].time == observations[to].time and from + 1 < to {
@@ -127,8 +126,6 @@ fn check_spellings(
 
   spellings = spellings_by_plain_name(known)
   for next in 1..visits.size {
-    invariant none_is_misspelled(known, observations, visits[next - 1].index + 1)
-
     for at in visits[next - 1].index + 1..visits[next].index {
       invariant none_is_misspelled(known, observations, at)
 

@@ -67,7 +67,6 @@ proof fn ends_are_equal(
 
   // The ends are equal before they're rounded.
   exact = gravimeter.less_drift(calibration, observations, drift, 0)
-  prove gravimeter.less_drift(calibration, observations, drift, last) == exact
   milligals.rounding_has_one_answer(
     ledger.entries[0].value,
     ledger.entries[last].value,
@@ -110,6 +109,8 @@ pub proof fn without_drift_a_station_is_its_reading(
   converted = calibration.convert(observations[at].reading, places)
   exact = calibration.value_at(observations[at].reading)
   period = gravimeter.drift_period(observations, drift)
+
+  // Over the loop's denominator, both are roundings of the same fraction.
   milligals.scaling_keeps_rounding(converted, exact, 1, period)
   milligals.rounding_has_one_answer(value, converted, exact * period, period)
 }
